@@ -1,0 +1,32 @@
+// Classification values, limits and allowances. All are counted in half points, so sums are exact.
+
+// A value as it's typed, from 0.0 to 99.5.
+pub type HalfPoints = Int where 0 <= it < 200
+
+// Reads "3", "3.0" or "3.5". Any other fraction is refused and never rounded.
+pub fn parse(word: Str) -> HalfPoints? {
+  (digits, fraction) = word.cut('.')
+  whole = try digits.parse_digits(10)
+  if whole > 99 { return none }
+
+  match fraction else "0" {
+    "0" => 2 * Int(whole)
+    "5" => 2 * Int(whole) + 1
+    else => none
+  }
+}
+
+pub fn show(half_points: Size) -> Text { "{half_points / 2}.{half_points % 2 * 5}" }
+
+expect parse("3") == 6
+expect parse("0.5") == 1
+expect show(17) == "8.5"
+
+test "only whole and half points are read" {
+  expect parse(each("", ".5", "3.", "2.25", "2.50", "2,5", "-1", "+1", "100", "1e1")) is none
+}
+
+test "a value reads back as it's shown" {
+  value = each(0..200)
+  expect parse(show(value)) == value
+}

@@ -1,7 +1,8 @@
 // Classification values, limits and allowances. All are counted in half points, so sums are exact.
 
 // A value as it's typed, from 0.0 to 99.5.
-pub type HalfPoints = Int where 0 <= it < 200
+pub type HalfPoints = Int where 0 <= it <= most
+pub const most = 199
 
 // Reads "3", "3.0" or "3.5". Any other fraction is refused and never rounded.
 pub fn parse(word: Str) -> HalfPoints? {

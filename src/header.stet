@@ -1,0 +1,107 @@
+// The header: the game's title, and the competition's timing, limit and allowances.
+import ./clock { Timing }
+import ./lines { Line, Problem, Words }
+import ./points { HalfPoints }
+
+pub const keywords: List<Text> = [
+  "game", "periods", "overtime", "penalty", "limit", "cap", "allowance",
+]
+
+// Raises the limit for each player in the lineup who has the tag, and a class from lowest to
+// highest.
+pub data Allowance {
+  tag: Text,
+  amount: HalfPoints,
+  lowest: HalfPoints = 0,
+  highest: HalfPoints = points.most,
+}
+
+// `cap` is the most that allowances can raise `base` to.
+pub data Limit { base: HalfPoints, cap: HalfPoints? = none }
+
+pub data Header {
+  title: Text = "",
+  timing: Timing = Timing {},
+  penalty_length: clock.Length = 30,
+  limit: Limit,
+  allowances: List<Allowance> = [],
+}
+
+// Each line has to begin with one of `keywords`.
+pub fn read(header_lines: [Line]) -> Header {
+  var header = Header { limit: Limit { base: 0 } }, set_at = Map<Text, Int>()
+  lines.read_each(header_lines, (number, edit words) => {
+    keyword = words.word("a keyword").lower_ascii()
+    if keyword != "allowance" and set_at.get(keyword) is some(first) {
+      fail Problem { message: "'{keyword}' was already given on line {first}" }
+    }
+
+    set_at[keyword] = number
+    header.set(keyword, edit words)
+  })
+
+  if not set_at.has("limit") {
+    fail lines.missing("the header has no line such as 'limit 8.0'")
+  }
+
+  if header.limit.cap is some(cap) and cap < header.limit.base {
+    fail lines.mistake_at(set_at["cap"], "the cap is below the limit")
+  }
+
+  header
+}
+
+fn Header.set(edit self, keyword: Str, edit words: Words) {
+  match keyword {
+    "game" => @title = words.phrase()
+    "periods" => {
+      @timing.periods = words.value("a number of periods from 1 to 99", word => {
+        clock.PeriodCount.of(try word.parse_digits(10))
+      })
+
+      @timing.period_length = words.length()
+    }
+    "overtime" => @timing.overtime_length = words.length()
+    "penalty" => @penalty_length = words.length()
+    "limit" => @limit.base = words.points()
+    "cap" => @limit.cap = words.points()
+    "allowance" => @add_allowance(read_allowance(edit words))
+    else => panic("'{keyword}' isn't a header keyword")
+  }
+}
+
+fn read_allowance(edit words: Words) -> Allowance {
+  tag = words.word("a tag, such as female").trim_prefix("+").lower_ascii()
+  amount = words.points()
+  if not words.accept("for") { return Allowance { tag, amount } }
+
+  (lowest, highest) = words.value("a range of classes, such as 0.5-1.5", parse_classes)
+  Allowance { tag, amount, lowest, highest }
+}
+
+// Reads "0.5-1.5", or "2.0" for one class.
+fn parse_classes(word: Str) -> (HalfPoints, HalfPoints)? {
+  (first, last) = word.cut('-')
+  lowest = try points.parse(first)
+  highest = try points.parse(last else first)
+  if lowest <= highest { (lowest, highest) } else { none }
+}
+
+fn Header.add_allowance(edit self, take allowance: Allowance) {
+  if @allowances.any(other => other.overlaps(allowance)) {
+    fail Problem { message: "'{allowance.tag}' already has an allowance for some of these classes" }
+  }
+
+  @allowances.push(allowance)
+}
+
+fn Allowance.overlaps(self, other: Allowance) -> Bool {
+  @tag == other.tag and @lowest <= other.highest and other.lowest <= @highest
+}
+
+// The half points that a player with this class and these tags adds to the limit.
+pub fn Header.allowance_for(self, class: HalfPoints, tags: [Text]) -> Size {
+  @allowances
+    .filter(allowance => tags.has(allowance.tag) and allowance.lowest <= class <= allowance.highest)
+    .sum(allowance => allowance.amount)
+}

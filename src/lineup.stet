@@ -1,0 +1,55 @@
+// The players that a team has on court, and whether they fit under the limit.
+import ./header { Limit }
+import ./lines { Problem }
+import ./points { HalfPoints }
+
+pub const places = 4
+
+// `allowance` is the half points that this player adds to the team's limit.
+pub data Player { number: u64, class: HalfPoints, allowance: Size = 0 }
+
+// Includes anyone who is in the penalty box. The players are in order of number, so two lineups
+// of the same players are equal.
+pub type Lineup { pub readonly players: List<Player> = [] }
+
+pub fn Lineup.empty() -> Lineup { Lineup {} }
+
+pub fn Lineup.has(self, number: u64) -> Bool { @players.any(player => player.number == number) }
+
+pub fn Lineup.add(edit self, player: Player) {
+  if @has(player.number) {
+    fail Problem { message: "{player.number} is already on court" }
+  }
+
+  if @players.size == places {
+    fail Problem { message: "there's no empty place on court for {player.number}" }
+  }
+
+  at = @players.find_where(other => other.number > player.number) else @players.size
+  @players.insert(at, player)
+}
+
+pub fn Lineup.remove(edit self, number: u64) {
+  at = @players.find_where(player => player.number == number) else fail not_on_court(number)
+  _ = @players.remove(at)
+}
+
+pub fn not_on_court(number: u64) -> Problem { Problem { message: "{number} isn't on court" } }
+
+// The players' classes added up, in half points.
+pub fn Lineup.points(self) -> Size { @players.sum(player => player.class) }
+
+// The most half points that this lineup may have.
+pub fn Lineup.allowed(self, limit: Limit) -> Size {
+  raised = limit.base + @players.sum(player => player.allowance)
+  if limit.cap is some(cap) { min(raised, cap) } else { raised }
+}
+
+pub fn Lineup.is_over(self, limit: Limit) -> Bool { @points() > @allowed(limit) }
+
+// The players' numbers, with "none" for each empty place.
+pub fn Lineup.numbers(self) -> Text {
+  var words = @players.map(player => "{player.number}")
+  words.grow_to(places, "none")
+  words.join(" ")
+}

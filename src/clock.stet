@@ -22,7 +22,7 @@ pub fn parse(word: Str) -> Seconds? {
   minutes = try before.parse_digits(10)
   seconds = try after.parse_digits(10)
   if minutes > 99 or seconds > 59 or after.size != 2 { return none }
-  Int(minutes) * 60 + Int(seconds)
+  minutes * 60 + seconds
 }
 
 pub fn show(seconds: Int) -> Text { "{seconds / 60}:{(seconds % 60).zero_pad(2)}" }

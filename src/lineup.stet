@@ -6,7 +6,7 @@ import ./points { HalfPoints }
 pub const places = 4
 
 // `allowance` is the half points that this player adds to the team's limit.
-pub data Player { number: u64, class: HalfPoints, allowance: Size = 0 }
+pub data Player { number: Int, class: HalfPoints, allowance: Size = 0 }
 
 // Includes anyone who is in the penalty box. The players are in order of number, so two lineups
 // of the same players are equal.
@@ -14,7 +14,7 @@ pub type Lineup { pub readonly players: List<Player> = [] }
 
 pub fn Lineup.empty() -> Lineup { Lineup {} }
 
-pub fn Lineup.has(self, number: u64) -> Bool { @players.any(player => player.number == number) }
+pub fn Lineup.has(self, number: Int) -> Bool { @players.any(player => player.number == number) }
 
 pub fn Lineup.add(edit self, player: Player) {
   if @has(player.number) {
@@ -29,12 +29,12 @@ pub fn Lineup.add(edit self, player: Player) {
   @players.insert(at, player)
 }
 
-pub fn Lineup.remove(edit self, number: u64) {
+pub fn Lineup.remove(edit self, number: Int) {
   at = @players.find_where(player => player.number == number) else fail not_on_court(number)
   _ = @players.remove(at)
 }
 
-pub fn not_on_court(number: u64) -> Problem { Problem { message: "{number} isn't on court" } }
+pub fn not_on_court(number: Int) -> Problem { Problem { message: "{number} isn't on court" } }
 
 // The players' classes added up, in half points.
 pub fn Lineup.points(self) -> Size { @players.sum(player => player.class) }

@@ -1,7 +1,7 @@
 // Takes each player's class and allowance, and numbers the players from 0.
 fn lineup_of(values: [(HalfPoints, Size)]) -> Lineup {
   var lineup = Lineup.empty()
-  for at, (class, allowance) in values { lineup.add(Player { number: u64(at), class, allowance }) }
+  for at, (class, allowance) in values { lineup.add(Player { number: at, class, allowance }) }
   lineup
 }
 
@@ -20,7 +20,7 @@ test "each player's allowance raises the limit, as far as the cap" {
 
 test "the order in which players come on doesn't matter" {
   var lineup = Lineup.empty()
-  for number in [11, 2, 7] { lineup.add(Player { number: u64(number), class: 1 }) }
+  for number in [11, 2, 7] { lineup.add(Player { number, class: 1 }) }
   expect lineup.numbers() == "2 7 11 none"
 }
 

@@ -11,8 +11,8 @@ pub fn parse(word: Str) -> HalfPoints? {
   if whole > 99 { return none }
 
   match fraction else "0" {
-    "0" => 2 * Int(whole)
-    "5" => 2 * Int(whole) + 1
+    "0" => 2 * whole
+    "5" => 2 * whole + 1
     else => none
   }
 }

@@ -1,0 +1,124 @@
+// The two teams: their players and their starting lineups.
+import unicode
+import ./header { Header }
+import ./lines { Line, Problem, Words }
+import ./lineup { Lineup, Player }
+
+pub const keywords: List<Text> = ["team", "player", "start"]
+
+pub data Member { player: Player, name: Text }
+
+pub data Team {
+  code: Text,
+  name: Text,
+  members: Map<Int, Member> = Map(),
+  starters: Lineup = Lineup.empty(),
+}
+
+// The home team is the one that's listed first.
+pub type Side = home | away
+
+pub data Teams { home: Team, away: Team }
+
+pub fn Teams.on(self, side: Side) -> edit Team {
+  if side is :home { @home } else { @away }
+}
+
+// The lines may be in any order.
+pub fn read(roster_lines: [Line], header: Header) -> Teams {
+  var teams = read_teams(roster_lines.filter(line => line.keyword() == "team"))
+  lines.read_each(roster_lines.filter(line => line.keyword() == "player"), (_, edit words) => {
+    words.keyword("player")
+    side = teams.read_side(edit words)
+    teams.on(side).add_member(edit words, header)
+  })
+
+  var started = List<Side>()
+  lines.read_each(roster_lines.filter(line => line.keyword() == "start"), (_, edit words) => {
+    words.keyword("start")
+    side = teams.read_side(edit words)
+    edit team = teams.on(side)
+    if started.has(side) {
+      fail Problem { message: "{team.code} already has a starting lineup" }
+    }
+
+    started.push(side)
+    team.starters = team.read_lineup(edit words)
+  })
+
+  if Side.all.first_where(side => not started.has(side)) is some(side) {
+    fail lines.missing("there's no 'start' line for {teams.on(side).code}")
+  }
+
+  teams
+}
+
+fn read_teams(team_lines: [Line]) -> Teams {
+  var teams = List<Team>()
+  lines.read_each(team_lines, (_, edit words) => {
+    words.keyword("team")
+    code = words.word("a team's code")
+    if teams.size == 2 { fail Problem { message: "there are already two teams" } }
+    if teams.any(team => team.has_code(code)) {
+      fail Problem { message: "both teams have the code {code}" }
+    }
+
+    name = if words.is_done() { code } else { words.phrase() }
+    teams.push(Team { code, name })
+  })
+
+  [home, away] = teams else fail lines.missing("a game needs two 'team' lines")
+  Teams { home, away }
+}
+
+fn Team.has_code(self, code: Str) -> Bool { unicode.name_key(code) == unicode.name_key(@code) }
+
+pub fn Teams.read_side(self, edit words: Words) -> Side {
+  words.value<Side>("{@home.code} or {@away.code}", code => {
+    if @home.has_code(code) { :home } else if @away.has_code(code) { :away } else { none }
+  })
+}
+
+// Reads a number, a class, and then a name and +tags in any order.
+fn Team.add_member(edit self, edit words: Words, header: Header) {
+  number = words.value("a player's number", word => word.parse_digits(10))
+  if @members.has(number) {
+    fail Problem { message: "{@code} already has a number {number}" }
+  }
+
+  class = words.points()
+  var name = List<Text>(), tags = List<Text>()
+  while not words.is_done() {
+    word = words.word("a name or a +tag")
+    if word.strip_prefix("+") is some(tag) { tags.push(tag.lower_ascii()) } else { name.push(word) }
+  }
+
+  // A mistyped tag would lose an allowance, and a legal lineup would be reported.
+  if tags.first_where(tag => header.allowances.all(known => known.tag != tag)) is some(unknown) {
+    fail Problem { message: "the header has no allowance for +{unknown}" }
+  }
+
+  player = Player { number, class, allowance: header.allowance_for(class, tags) }
+  @members[number] = Member { player, name: name.join(" ") }
+}
+
+fn Team.read_lineup(self, edit words: Words) -> Lineup {
+  var starters = Lineup.empty()
+  for _ in 0..lineup.places {
+    if @read_place(edit words) is some(player) { starters.add(player) }
+  }
+
+  starters
+}
+
+// Reads a player's number, or "none" for an empty place. A team that plays short has to say so,
+// because a number that was just left out would make an illegal lineup look legal.
+pub fn Team.read_place(self, edit words: Words) -> Player? {
+  if words.accept("none") { none } else { @read_player(edit words) }
+}
+
+pub fn Team.read_player(self, edit words: Words) -> Player {
+  words.value("a number on {@code}'s roster", word => {
+    @members.get(try word.parse_digits(10))?.player
+  })
+}

@@ -1,0 +1,45 @@
+import ./helpers { mistakes_of }
+
+const two_teams = "team A Aces\nteam B\nplayer A 1 2.0\nplayer B 1 2.0\n"
+
+fn teams_of(text: Str) -> Teams {
+  read(lines.split(text), header.read(lines.split("limit 8\nallowance female 0.5")))
+}
+
+fn refusal(text: Str) -> Text { mistakes_of(() => teams_of(text)) }
+
+test "roster lines are read in any order, and in either case" {
+  teams = teams_of(
+    "start a 07 none 1 none\nPLAYER a 7 3.5 Ana +Female da  Silva\nstart B 1 none none none\n"
+      + two_teams
+  )
+  expect teams.home.name == "Aces" and teams.away.name == "B"
+  expect teams.home.members[7]
+    == Member { player: Player { number: 7, class: 7, allowance: 1 }, name: "Ana da Silva" }
+  expect teams.home.starters.numbers() == "1 7 none none"
+}
+
+test "there are exactly two teams" {
+  expect refusal("team A") == "0: a game needs two 'team' lines"
+  expect refusal("team A\nteam a") == "2: both teams have the code a"
+  expect refusal(two_teams + "team C") == "5: there are already two teams"
+}
+
+test "a mistyped player is refused" {
+  expect refusal(two_teams + "player C 2 1.0") == "5: expected A or B, but found 'C'"
+  expect refusal(two_teams + "player A 1 1.0") == "5: A already has a number 1"
+  expect refusal(two_teams + "player A 2 1.0 +femal") == "5: the header has no allowance for +femal"
+  expect refusal(two_teams + "player A 2 Ana")
+    == "5: expected whole or half points, such as 2.5, but found 'Ana'"
+}
+
+test "each team has one starting lineup, with four places" {
+  start = "start A 1 none none none\n"
+  expect refusal(two_teams + start) == "0: there's no 'start' line for B"
+  expect refusal(two_teams + start + start) == "6: A already has a starting lineup"
+  expect refusal(two_teams + "start A 1") == "5: expected a number on A's roster, but the line ends"
+  expect refusal(two_teams + "start A 2") == "5: expected a number on A's roster, but found '2'"
+  expect refusal(two_teams + "start A 1 1 none none") == "5: 1 is already on court"
+  expect refusal(two_teams + "start A 1 none none none 1")
+    == "5: expected the end of the line, but found '1'"
+}

@@ -1,0 +1,40 @@
+import ./clock { Stamp }
+import ./events { Substitution }
+import ./helpers { mistakes_of, opening }
+
+fn refusal(text: Str) -> Text { mistakes_of(() => read(opening + text)) }
+
+test "each kind of event is read" {
+  log = read(
+    opening + "P1 7:42 goal A 1\np2 0:05 GOAL b\nP2 0:05 sub A off 1 2 on 5 none\nOT1 3:00 end"
+  )
+  player = log.teams.home.members.map((_, member) => member.player)
+  expect log.events[0]
+    == Event { line: 21, stamp: Stamp { period: 1, clock: 462 }, action: :goal(:home, player[0]) }
+  expect log.events[1].action == :goal(:away, none)
+  expect log.events[2].action
+    == :sub(:home, Substitution { off: [player[0], player[1]], on: [player[4], none] })
+  expect log.events[3] == Event { line: 24, stamp: Stamp { period: 5, clock: 180 }, action: :end }
+}
+
+test "a player who was left off the roster can be added later" {
+  expect refusal("P1 7:00 sub A off 1 on 9\nplayer A 9 1.0") == "no mistakes"
+}
+
+test "a mistyped stamp is refused" {
+  expect refusal("7:42 goal A 1")
+    == "21: expected a period such as P1, or a keyword such as player, but found '7:42'"
+  expect refusal("P5 1:00 end") == "21: expected a period, P1 to P4 or OT1 to OT99, but found 'P5'"
+  expect refusal("P1 742 end") == "21: expected the clock, such as 7:42, but found '742'"
+  expect refusal("P1 8:01 end\nOT1 3:01 end")
+    == "21: the clock only starts at 8:00 in P1\n22: the clock only starts at 3:00 in OT1"
+}
+
+test "a mistyped action is refused" {
+  expect refusal("P1 7:00 gaol A 1") == "21: expected goal, sub or end, but found 'gaol'"
+  expect refusal("P1 7:00 goal B 7") == "21: expected a number on B's roster, but found '7'"
+  expect refusal("P1 7:00 sub A 1 on 5") == "21: expected 'off', but found '1'"
+  expect refusal("P1 7:00 sub A off 1 5") == "21: expected 'on', but the line ends"
+  expect refusal("P1 7:00 sub A off 1 2 on 5")
+    == "21: that's 2 off and 1 on: write 'none' for an empty place"
+}

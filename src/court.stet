@@ -1,0 +1,86 @@
+// One team's part of the game: who is on court now, and what each of its lineups has played.
+import ./clock { Stamp }
+import ./events { Substitution }
+import ./header { Limit }
+import ./lineup { Lineup, Player }
+
+pub data Tally { seconds: Int = 0, scored: Int = 0, conceded: Int = 0 }
+
+pub fn Tally.plus(self, other: Tally) -> Tally {
+  Tally {
+    seconds: @seconds + other.seconds,
+    scored: @scored + other.scored,
+    conceded: @conceded + other.conceded,
+  }
+}
+
+// An unbroken stretch of play by one lineup.
+pub data Spell { lineup: Lineup, since: Stamp, tally: Tally }
+
+// A substitution only changes `lineup`. It takes play to make a spell, and only spells are judged,
+// so the lineups that a team passes through during a stoppage leave no trace.
+pub type Court {
+  pub readonly lineup: Lineup,
+  changed_at: Stamp,
+  pub readonly spells: List<Spell> = [],
+  pub readonly total: Tally = Tally {},
+}
+
+pub fn Court.new(take starters: Lineup, tip_off: Stamp) -> Court {
+  Court { lineup: starters, changed_at: tip_off }
+}
+
+pub fn Court.substitute(edit self, change: Substitution, stamp: Stamp) {
+  var next = copy @lineup
+  for place in change.off {
+    if place is some(player) { next.remove(player.number) }
+  }
+
+  for place in change.on {
+    if place is some(player) { next.add(player) }
+  }
+
+  @lineup = next
+  @changed_at = stamp
+}
+
+pub fn Court.run_clock(edit self, seconds: Int) {
+  require seconds > 0
+
+  @credit(Tally { seconds })
+}
+
+pub fn Court.score(edit self, scorer: Player?) {
+  if scorer is some(player) and not @lineup.has(player.number) {
+    fail lineup.not_on_court(player.number)
+  }
+
+  @credit(Tally { scored: 1 })
+}
+
+pub fn Court.concede(edit self) { @credit(Tally { conceded: 1 }) }
+
+fn Court.credit(edit self, play: Tally) {
+  @total = @total.plus(play)
+  if edit @spells.last() is some(spell) and spell.lineup == @lineup {
+    spell.tally = spell.tally.plus(play)
+  } else {
+    @spells.push(Spell { lineup: @lineup, since: @changed_at, tally: play })
+  }
+}
+
+// The spells that were played over the limit.
+pub fn Court.breaches(self, limit: Limit) -> List<Spell> {
+  @spells.filter(spell => spell.lineup.is_over(limit))
+}
+
+// Each lineup's spells added up, in the order in which the lineups first played.
+pub fn Court.by_lineup(self) -> Map<Lineup, Tally> {
+  var tallies = Map<Lineup, Tally>()
+  for spell in @spells {
+    edit tally = tallies.get_or_insert(spell.lineup, Tally {})
+    tally = tally.plus(spell.tally)
+  }
+
+  tallies
+}

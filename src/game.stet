@@ -1,0 +1,80 @@
+// Rebuilds the game from its events, and refuses an event that couldn't have happened.
+import ./clock { Stamp, Timing }
+import ./court { Court }
+import ./events { Event }
+import ./lines { Problem }
+import ./log { Log }
+import ./roster { Side }
+
+pub type Game {
+  timing: Timing,
+  pub readonly home: Court,
+  pub readonly away: Court,
+  pub readonly now: Stamp,
+  pub readonly has_ended: Bool = false,
+}
+
+// Stops at the first impossible event, since who is on court isn't known after it.
+pub fn replay(log: Log) -> Game {
+  timing = log.header.timing
+  now = timing.tip_off()
+  var game = Game {
+    timing,
+    home: Court.new(log.teams.home.starters, now),
+    away: Court.new(log.teams.away.starters, now),
+    now,
+  }
+
+  for event in log.events {
+    game.apply(event) catch problem { fail lines.mistake_at(event.line, problem.message) }
+  }
+
+  game
+}
+
+pub fn Game.court(self, side: Side) -> read Court {
+  if side is :home { @home } else { @away }
+}
+
+pub fn Game.seconds_played(self) -> Int { @timing.elapsed(@now) }
+
+fn Game.apply(edit self, event: Event) {
+  if @has_ended { fail Problem { message: "the game has already ended" } }
+
+  @run_clock_to(event.stamp)
+  match event.action {
+    :goal(:home, scorer) => {
+      @home.score(scorer)
+      @away.concede()
+    }
+    :goal(:away, scorer) => {
+      @away.score(scorer)
+      @home.concede()
+    }
+    :sub(:home, change) => @home.substitute(change, @now)
+    :sub(:away, change) => @away.substitute(change, @now)
+    :end => @has_ended = true
+  }
+}
+
+fn Game.run_clock_to(edit self, stamp: Stamp) {
+  if stamp.is_before(@now) {
+    fail Problem {
+      message: "{@timing.stamp_text(stamp)} is out of order, after {@timing.stamp_text(@now)}",
+    }
+  }
+
+  if stamp.period > max(@now.period, @timing.periods) and @home.total.scored != @away.total.scored {
+    fail Problem {
+      message: "overtime needs a tie, but the score is {@home.total.scored}-{@away.total.scored}",
+    }
+  }
+
+  seconds = @timing.elapsed(stamp) - @timing.elapsed(@now)
+  if seconds > 0 {
+    @home.run_clock(seconds)
+    @away.run_clock(seconds)
+  }
+
+  @now = stamp
+}

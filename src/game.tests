@@ -1,0 +1,90 @@
+import ./court { Tally }
+import ./helpers { mistakes_of, opening }
+
+// Takes the events with "; " between them.
+fn game_of(script: Str) -> Game { replay(log.read(opening + script.replace("; ", "\n"))) }
+fn refusal(script: Str) -> Text { mistakes_of(() => game_of(script)) }
+
+fn describe(numbers: Str, tally: Tally) -> Text {
+  "{numbers}: {clock.show(tally.seconds)} {tally.scored}-{tally.conceded}"
+}
+
+fn lineups(court: Court) -> List<Text> {
+  court.by_lineup().map((players, tally) => describe(players.numbers(), tally))
+}
+
+// The home team's spells over the limit.
+fn breaches(script: Str) -> List<Text> {
+  game_of(script).home.breaches(log.read(opening).header.limit).map(spell => {
+    "{Timing {}.stamp_text(spell.since)}, {describe(spell.lineup.numbers(), spell.tally)}"
+  })
+}
+
+test "time and goals go to the lineups on court, across periods and separate spells" {
+  game = game_of(
+    "P1 7:00 goal A 1; P1 1:00 sub A off 1 on 5; P2 7:30 goal B; P2 6:00 sub A off 5 on 1; "
+      + "P4 0:01 goal A 2; P4 0:00 end"
+  )
+  expect lineups(game.home) == ["1 2 3 4: 29:00 2-0", "2 3 4 5: 3:00 0-1"]
+  expect lineups(game.away) == ["1 2 3 4: 32:00 1-2"]
+  expect game.seconds_played() == 1920
+}
+
+test "substitutions at one stoppage are judged together" {
+  expect breaches("P1 5:00 sub A off 4 on 6; P1 5:00 sub A off 1 on 5; P4 0:00 end").is_empty()
+}
+
+test "one second between them makes a breach" {
+  expect breaches("P1 5:00 sub A off 4 on 6; P1 4:59 sub A off 1 on 5; P4 0:00 end")
+    == ["P1 5:00, 1 2 3 6: 0:01 0-0"]
+}
+
+test "so does a goal between them, by either team" {
+  expect breaches("P1 5:00 sub A off 4 on 6; P1 5:00 goal A; P1 5:00 sub A off 1 on 5")
+    == ["P1 5:00, 1 2 3 6: 0:00 1-0"]
+  expect breaches("P1 5:00 sub A off 4 on 6; P1 5:00 goal B; P1 5:00 sub A off 1 on 5")
+    == ["P1 5:00, 1 2 3 6: 0:00 0-1"]
+}
+
+test "the break between periods is one stoppage" {
+  expect breaches("P1 0:00 sub A off 4 on 6; P2 8:00 sub A off 1 on 5; P4 0:00 end").is_empty()
+}
+
+test "an allowance leaves the court with its player" {
+  expect breaches("P1 5:00 sub A off 4 on 7; P1 2:00 sub A off 7 on 6; P1 1:00 end")
+    == ["P1 2:00, 1 2 3 6: 1:00 0-0"]
+}
+
+test "a substitution that's taken back doesn't split a breach" {
+  expect breaches(
+    "P1 5:00 sub A off 4 on 6; P1 4:00 sub A off 6 on 4; P1 4:00 sub A off 4 on 6; P1 3:00 end"
+  ) == ["P1 5:00, 1 2 3 6: 2:00 0-0"]
+}
+
+test "a lineup that never plays isn't judged" {
+  expect breaches("P4 0:00 sub A off 4 on 6; P4 0:00 end").is_empty()
+}
+
+test "a team can play short" {
+  game = game_of("P1 5:00 sub A off 4 on none; P1 3:00 sub A off none on 4; P1 0:00 end")
+  expect lineups(game.home) == ["1 2 3 4: 6:00 0-0", "1 2 3 none: 2:00 0-0"]
+}
+
+test "overtime is played only after a tie" {
+  expect game_of("OT1 2:00 goal A; OT1 1:00 goal B; OT2 0:30 goal A; OT2 0:00 end").seconds_played()
+    == 2280
+  expect refusal("P1 1:00 goal B; OT1 2:00 goal A")
+    == "22: overtime needs a tie, but the score is 0-1"
+  expect refusal("OT1 2:00 goal A; OT2 3:00 end")
+    == "22: overtime needs a tie, but the score is 1-0"
+}
+
+test "an impossible event is refused" {
+  expect refusal("P1 5:00 goal A; P1 5:01 goal A") == "22: P1 5:01 is out of order, after P1 5:00"
+  expect refusal("P2 8:00 goal A; P1 0:00 goal A") == "22: P1 0:00 is out of order, after P2 8:00"
+  expect refusal("P4 0:00 end; P4 0:00 goal A") == "22: the game has already ended"
+  expect refusal("P1 5:00 goal B 5") == "21: 5 isn't on court"
+  expect refusal("P1 5:00 sub A off 5 on 6") == "21: 5 isn't on court"
+  expect refusal("P1 5:00 sub A off 1 on 2") == "21: 2 is already on court"
+  expect refusal("P1 5:00 sub A off none on 5") == "21: there's no empty place on court for 5"
+}

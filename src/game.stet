@@ -2,6 +2,7 @@
 import ./clock { Stamp, Timing }
 import ./court { Court }
 import ./events { Event }
+import ./header { Limit }
 import ./lines { Problem }
 import ./log { Log }
 import ./roster { Side }
@@ -37,6 +38,12 @@ pub fn Game.court(self, side: Side) -> read Court {
 }
 
 pub fn Game.seconds_played(self) -> Int { @timing.elapsed(@now) }
+
+// Whether a lineup played over the limit, or would if the game went on as it stands.
+pub fn Game.is_over_limit(self, limit: Limit) -> Bool {
+  has_played = not (@home.breaches(limit).is_empty() and @away.breaches(limit).is_empty())
+  has_played or (not @has_ended and (@home.lineup.is_over(limit) or @away.lineup.is_over(limit)))
+}
 
 fn Game.apply(edit self, event: Event) {
   if @has_ended { fail Problem { message: "the game has already ended" } }

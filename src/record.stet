@@ -1,0 +1,122 @@
+// Writes the game record.
+import printf
+import unicode { Align }
+import ./court { Court, Tally }
+import ./game { Game }
+import ./header { Limit }
+import ./lineup { Lineup }
+import ./log { Log }
+import ./roster { Side }
+import ./clock
+import ./points
+
+pub data Record { text: Text, is_over_limit: Bool }
+
+pub fn of(input: [u8]) -> Record {
+  typed = log.read(input)
+  played = game.replay(typed)
+  limit = typed.header.limit
+  var sections: List<Text> = [summary(typed, played), limit_check(typed, played)]
+  if not played.has_ended { sections.push(on_court_now(typed, played)) }
+  for side in Side.all {
+    name = typed.teams.on(side).name
+    sections.push(section("{name}: lineups", lineups(played.court(side), limit)))
+  }
+
+  Record { text: sections.join("\n"), is_over_limit: played.is_over_limit(limit) }
+}
+
+// Names come from the log, and may hold characters that a terminal would act on.
+fn line(text: Str) -> Text { printf.replace_control_chars(text) + "\n" }
+
+fn section(title: Str, body: Str) -> Text { line("== {title} ==") + body }
+
+// `layout` has a letter for each column: L to align it left, and R to align it right.
+fn columns(layout: Str, rows: [List<Text>]) -> Text {
+  unicode.format_table(rows, layout.bytes.map(letter => if letter == 'R' {
+    Align.right
+  } else {
+    Align.left
+  }))
+}
+
+fn summary(typed: Log, played: Game) -> Text {
+  timing = typed.header.timing
+  status = if not played.has_ended {
+    "Unfinished at {timing.stamp_text(played.now)}"
+  } else if played.now.clock > 0 or played.now.period < timing.periods {
+    "Ended early at {timing.stamp_text(played.now)}"
+  } else {
+    "Final"
+  }
+
+  title = if typed.header.title.is_empty() { "" } else { line(typed.header.title) }
+  scores = Side.all.map(side => "{typed.teams.on(side).name} {played.court(side).total.scored}")
+  title + line(scores.join(", ")) + line("{status}, {clock.show(played.seconds_played())} played")
+}
+
+fn limit_check(typed: Log, played: Game) -> Text {
+  limit = typed.header.limit
+  var rows: List<List<Text>> = [["Team", "From"] + lineup_titles + tally_titles]
+  for side in Side.all {
+    for spell in played.court(side).breaches(limit) {
+      var row: List<Text> = [typed.teams.on(side).code, typed.header.timing.stamp_text(spell.since)]
+      rows.push(row + lineup_cells(spell.lineup, limit) + tally_cells(spell.tally))
+    }
+  }
+
+  allowances = if typed.header.allowances.is_empty() { "" } else { " plus allowances" }
+  cap = if limit.cap is some(most) { ", capped at {points.show(most)}" } else { "" }
+  section(
+    "Limit: {points.show(limit.base)}{allowances}{cap}",
+    if rows.size == 1 {
+      line("Every lineup that played was within its limit.")
+    } else {
+      line("These lineups played OVER the limit:") + columns("LLLRRRRRR", rows)
+    },
+  )
+}
+
+// In an unfinished game, the scorer can check a substitution before play restarts.
+fn on_court_now(typed: Log, played: Game) -> Text {
+  limit = typed.header.limit
+  var rows: List<List<Text>> = [["Team"] + lineup_titles]
+  for side in Side.all {
+    players = played.court(side).lineup
+    rows.push([typed.teams.on(side).code] + lineup_cells(players, limit) + flag(players, limit))
+  }
+
+  section("On court now", columns("LLRR", rows))
+}
+
+// The lineup that played longest comes first.
+fn lineups(court: Court, limit: Limit) -> Text {
+  var rows: List<List<Text>> = [lineup_titles + tally_titles]
+  for entry in court.by_lineup().entry_list().sorted_by(entry => -entry.value.seconds) {
+    rows.push(lineup_cells(entry.key, limit) + tally_cells(entry.value) + flag(entry.key, limit))
+  }
+
+  rows.push(["Total", "", ""] + tally_cells(court.total))
+  columns("LRRRRRR", rows)
+}
+
+const lineup_titles: List<Text> = ["Lineup", "Points", "Allowed"]
+
+fn lineup_cells(players: Lineup, limit: Limit) -> List<Text> {
+  [players.numbers(), points.show(players.points()), points.show(players.allowed(limit))]
+}
+
+fn flag(players: Lineup, limit: Limit) -> List<Text> {
+  if players.is_over(limit) { ["OVER"] } else { [] }
+}
+
+const tally_titles: List<Text> = ["Time", "For", "Against", "+/-"]
+
+fn tally_cells(tally: Tally) -> List<Text> {
+  [clock.show(tally.seconds), "{tally.scored}", "{tally.conceded}", balance(tally)]
+}
+
+fn balance(tally: Tally) -> Text {
+  difference = tally.scored - tally.conceded
+  if difference > 0 { "+{difference}" } else { "{difference}" }
+}

@@ -1,0 +1,52 @@
+import ./helpers { opening }
+
+// Takes the events with "; " between them.
+fn record_of(script: Str) -> Record { of(opening + script.replace("; ", "\n")) }
+
+// The lines of the section with this title.
+fn section_of(record: Record, title: Str) -> List<Text> {
+  found = record.text.split_text("\n\n").first_where(part => part.starts_with("== {title}"))
+  (found else panic("there's no section {title}")).lines()[1..].map(text => copy text)
+}
+
+test "the summary says how far the game got" {
+  expect record_of("P1 1:00 goal B; P4 0:00 end").text
+    .starts_with("Aces 0, Bears 1\nFinal, 32:00 played\n")
+  expect record_of("OT1 0:00 end").text.contains("\nFinal, 35:00 played\n")
+  expect record_of("P2 0:00 end").text.contains("\nEnded early at P2 0:00, 16:00 played\n")
+  expect record_of("P4 0:01 end").text.contains("\nEnded early at P4 0:01, 31:59 played\n")
+  expect record_of("P2 7:00 goal A").text.contains("\nUnfinished at P2 7:00, 9:00 played\n")
+}
+
+test "a breach is listed with when it began, and flagged among the lineups" {
+  record = record_of("P1 5:00 sub B off 1 on 5; P1 4:10 goal A; P4 0:00 end")
+  expect record.is_over_limit
+  expect section_of(record, "Limit: 8.0 plus allowances") == [
+    "These lineups played OVER the limit:",
+    "Team  From     Lineup   Points  Allowed   Time  For  Against  +/-",
+    "B     P1 5:00  2 3 4 5     8.5      8.0  29:00    0        1   -1",
+  ]
+  expect section_of(record, "Bears: lineups") == [
+    "Lineup   Points  Allowed   Time  For  Against  +/-",
+    "2 3 4 5     8.5      8.0  29:00    0        1   -1  OVER",
+    "1 2 3 4     8.0      8.0   3:00    0        0    0",
+    "Total                     32:00    0        1   -1",
+  ]
+}
+
+test "an unfinished game warns of a lineup that's about to play over the limit" {
+  record = record_of("P1 5:00 sub A off 4 on 7; P1 5:00 sub B off 1 on 5")
+  expect record.is_over_limit
+  expect section_of(record, "Limit") == ["Every lineup that played was within its limit."]
+  expect section_of(record, "On court now") == [
+    "Team  Lineup   Points  Allowed",
+    "A     1 2 3 7     8.5      8.5",
+    "B     2 3 4 5     8.5      8.0  OVER",
+  ]
+  expect not record_of("P1 5:00 sub B off 1 on 5; P1 5:00 end").is_over_limit
+}
+
+test "a name can't send commands to the terminal" {
+  text = of("game \u{1b}[2J\n" + opening.replace("Aces", "\u{1b}[31mAces")).text
+  expect not text.has(0x1b)
+}

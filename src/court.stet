@@ -2,7 +2,9 @@
 import ./clock { Stamp }
 import ./events { Substitution }
 import ./header { Limit }
+import ./lines { Problem }
 import ./lineup { Lineup, Player }
+import ./penalty_box { Penalty, PenaltyBox }
 
 pub data Tally { seconds: Int = 0, scored: Int = 0, conceded: Int = 0 }
 
@@ -22,6 +24,7 @@ pub data Spell { lineup: Lineup, since: Stamp, tally: Tally }
 pub type Court {
   pub readonly lineup: Lineup,
   changed_at: Stamp,
+  pub readonly box: PenaltyBox = PenaltyBox.empty(),
   pub readonly spells: List<Spell> = [],
   pub readonly total: Tally = Tally {},
 }
@@ -40,25 +43,46 @@ pub fn Court.substitute(edit self, change: Substitution, stamp: Stamp) {
     if place is some(player) { next.add(player) }
   }
 
+  // A player in the box has to stay in the lineup, to go on counting toward the limit.
+  if @box.pending.first_where(penalty => not next.has(penalty.number)) is some(penalty) {
+    fail Problem {
+      message: "{penalty.number} is serving a penalty, and can't go off until released",
+    }
+  }
+
   @lineup = next
   @changed_at = stamp
 }
 
+pub fn Court.penalize(edit self, penalty: Penalty) {
+  if not @lineup.has(penalty.number) { fail lineup.not_on_court(penalty.number) }
+  @box.add(penalty)
+}
+
+pub fn Court.release(edit self, player: Player) { @box.release(player.number) }
+
 pub fn Court.run_clock(edit self, seconds: Int) {
   require seconds > 0
 
+  @box.run_clock(seconds)
   @credit(Tally { seconds })
 }
 
 pub fn Court.score(edit self, scorer: Player?) {
-  if scorer is some(player) and not @lineup.has(player.number) {
-    fail lineup.not_on_court(player.number)
+  if scorer is some(player) {
+    if not @lineup.has(player.number) { fail lineup.not_on_court(player.number) }
+    if @box.holds(player.number) {
+      fail Problem { message: "{player.number} is serving a penalty, and can't score" }
+    }
   }
 
   @credit(Tally { scored: 1 })
 }
 
-pub fn Court.concede(edit self) { @credit(Tally { conceded: 1 }) }
+pub fn Court.concede(edit self) {
+  @box.concede()
+  @credit(Tally { conceded: 1 })
+}
 
 fn Court.credit(edit self, play: Tally) {
   @total = @total.plus(play)

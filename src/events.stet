@@ -1,12 +1,19 @@
 // The clock-stamped lines, as they're typed. Whether they could have happened is up to game.stet.
 import ./clock { Stamp, Timing }
+import ./header { Header }
 import ./lines { Line, Problem, Words }
 import ./lineup { Player }
+import ./penalty_box { Penalty }
 import ./roster { Side, Team, Teams }
 
 pub data Event { line: Int, stamp: Stamp, action: Action }
 
-pub type Action = goal(side: Side, scorer: Player?) | sub(side: Side, Substitution) | end
+pub type Action =
+  | goal(side: Side, scorer: Player?)
+  | sub(side: Side, Substitution)
+  | penalty(side: Side, Penalty)
+  | release(side: Side, player: Player)
+  | end
 
 // The two lists are equally long, and none is an empty place.
 pub data Substitution { off: List<Player?>, on: List<Player?> }
@@ -18,11 +25,11 @@ pub fn is_event(line: Line) -> Bool {
   digits.parse_digits(10) is not none
 }
 
-pub fn read(event_lines: [Line], timing: Timing, teams: Teams) -> List<Event> {
+pub fn read(event_lines: [Line], header: Header, teams: Teams) -> List<Event> {
   var events = List<Event>()
   lines.read_each(event_lines, (line, edit words) => {
-    stamp = read_stamp(edit words, timing)
-    events.push(Event { line, stamp, action: read_action(edit words, teams) })
+    stamp = read_stamp(edit words, header.timing)
+    events.push(Event { line, stamp, action: read_action(edit words, header, teams) })
   })
 
   events
@@ -42,17 +49,23 @@ fn read_stamp(edit words: Words, timing: Timing) -> Stamp {
   Stamp { period, clock: left }
 }
 
-fn read_action(edit words: Words, teams: Teams) -> Action {
+fn read_action(edit words: Words, header: Header, teams: Teams) -> Action {
   if words.accept("goal") {
     side = teams.read_side(edit words)
     :goal(side, if words.is_done() { none } else { teams.on(side).read_player(edit words) })
   } else if words.accept("sub") {
     side = teams.read_side(edit words)
     :sub(side, read_substitution(edit words, teams.on(side)))
+  } else if words.accept("penalty") {
+    side = teams.read_side(edit words)
+    :penalty(side, read_penalty(edit words, teams.on(side), header.penalty_length))
+  } else if words.accept("release") {
+    side = teams.read_side(edit words)
+    :release(side, teams.on(side).read_player(edit words))
   } else if words.accept("end") {
     :end
   } else {
-    fail words.unexpected("goal, sub or end")
+    fail words.unexpected("goal, sub, penalty, release or end")
   }
 }
 
@@ -73,4 +86,11 @@ fn read_substitution(edit words: Words, team: Team) -> Substitution {
   }
 
   Substitution { off, on }
+}
+
+fn read_penalty(edit words: Words, team: Team, usual_length: clock.Length) -> Penalty {
+  number = team.read_player(edit words).number
+  has_length = not (words.is_done() or words.peek().equals_no_case_ascii("full"))
+  seconds = if has_length { words.length() } else { usual_length }
+  Penalty { number, seconds, is_full: words.accept("full") }
 }

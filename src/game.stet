@@ -60,6 +60,10 @@ fn Game.apply(edit self, event: Event) {
     }
     :sub(:home, change) => @home.substitute(change, @now)
     :sub(:away, change) => @away.substitute(change, @now)
+    :penalty(:home, penalty) => @home.penalize(penalty)
+    :penalty(:away, penalty) => @away.penalize(penalty)
+    :release(:home, player) => @home.release(player)
+    :release(:away, player) => @away.release(player)
     :end => @has_ended = true
   }
 }

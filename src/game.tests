@@ -88,3 +88,54 @@ test "an impossible event is refused" {
   expect refusal("P1 5:00 sub A off 1 on 2") == "21: 2 is already on court"
   expect refusal("P1 5:00 sub A off none on 5") == "21: there's no empty place on court for 5"
 }
+
+// The seconds that the home team's 1 and 2 spent in the box, in a whole game.
+fn served(script: Str) -> (Int, Int) {
+  box = game_of(script + "; P4 0:00 end").home.box
+  (box.seconds_served(1), box.seconds_served(2))
+}
+
+test "a player serving a penalty still counts toward the limit" {
+  expect breaches("P1 5:00 penalty A 1; P1 5:00 sub A off 4 on 6; P1 4:50 end")
+    == ["P1 5:00, 1 2 3 6: 0:10 0-0"]
+  expect refusal("P1 5:00 penalty A 1; P1 5:00 sub A off 1 on none")
+    == "22: 1 is serving a penalty, and can't go off until released"
+  expect refusal("P1 5:00 penalty A 1; P1 5:00 sub A off none on 6")
+    == "22: there's no empty place on court for 6"
+}
+
+test "a penalty doesn't change whose time it is" {
+  expect lineups(game_of("P1 5:00 penalty A 1; P1 4:50 goal B; P1 0:00 end").home)
+    == ["1 2 3 4: 8:00 0-1"]
+}
+
+test "a penalty runs out to the second, even in the next period" {
+  expect refusal("P1 0:10 penalty B 1; P2 7:41 goal B 1")
+    == "22: 1 is serving a penalty, and can't score"
+  expect refusal("P1 0:10 penalty B 1; P2 7:40 goal B 1") == "no mistakes"
+  expect served("P1 0:10 penalty A 1 1:00; P4 0:05 penalty A 2") == (60, 5)
+}
+
+test "the other team's goal ends the oldest penalty that isn't full" {
+  expect served("P1 5:00 penalty A 1; P1 4:55 penalty A 2; P1 4:50 goal B") == (10, 30)
+  expect served("P1 5:00 penalty A 1 full; P1 4:55 penalty A 2; P1 4:50 goal B") == (30, 5)
+  expect served("P1 5:00 penalty A 1; P1 4:50 goal A") == (30, 0)
+}
+
+test "a player serves two penalties one after the other" {
+  expect served("P1 5:00 penalty A 1; P1 5:00 penalty A 1") == (60, 0)
+  expect served("P1 5:00 penalty A 1; P1 5:00 penalty A 1; P1 4:50 goal B") == (40, 0)
+  expect served("P1 5:00 penalty A 1 1:00 full; P1 5:00 penalty A 1; P1 4:50 goal B") == (90, 0)
+}
+
+test "a substitute can take over an ejected player's penalty" {
+  script =
+    "P1 5:00 penalty A 1; P1 4:50 release A 1; P1 4:50 sub A off 1 on 5; P1 4:50 penalty A 5 0:20"
+  expect served(script) == (10, 0)
+  expect game_of(script + "; P1 0:00 end").home.box.seconds_served(5) == 20
+}
+
+test "only a player on court gets a penalty, and only one in the box is released" {
+  expect refusal("P1 5:00 penalty A 5") == "21: 5 isn't on court"
+  expect refusal("P1 5:00 penalty A 1; P1 4:30 release A 1") == "22: 1 isn't serving a penalty"
+}

@@ -12,11 +12,7 @@ pub fn read(input: [u8]) -> Log {
   refuse_unknown(typed)
   rules = header.read(typed.filter(is_header))
   teams = roster.read(typed.filter(is_roster), rules)
-  Log {
-    header: rules,
-    teams,
-    events: events.read(typed.filter(events.is_event), rules.timing, teams),
-  }
+  Log { header: rules, teams, events: events.read(typed.filter(events.is_event), rules, teams) }
 }
 
 fn is_header(line: Line) -> Bool { header.keywords.has(line.keyword()) }

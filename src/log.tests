@@ -31,8 +31,11 @@ test "a mistyped stamp is refused" {
 }
 
 test "a mistyped action is refused" {
-  expect refusal("P1 7:00 gaol A 1") == "21: expected goal, sub or end, but found 'gaol'"
+  expect refusal("P1 7:00 gaol A 1")
+    == "21: expected goal, sub, penalty, release or end, but found 'gaol'"
   expect refusal("P1 7:00 goal B 7") == "21: expected a number on B's roster, but found '7'"
+  expect refusal("P1 7:00 penalty A 1 30")
+    == "21: expected a length of time, such as 3:00, but found '30'"
   expect refusal("P1 7:00 sub A 1 on 5") == "21: expected 'off', but found '1'"
   expect refusal("P1 7:00 sub A off 1 5") == "21: expected 'on', but the line ends"
   expect refusal("P1 7:00 sub A off 1 2 on 5")

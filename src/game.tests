@@ -139,3 +139,12 @@ test "only a player on court gets a penalty, and only one in the box is released
   expect refusal("P1 5:00 penalty A 5") == "21: 5 isn't on court"
   expect refusal("P1 5:00 penalty A 1; P1 4:30 release A 1") == "22: 1 isn't serving a penalty"
 }
+
+test "the game is rebuilt from the corrected lines" {
+  breach = "P1 5:00 sub A off 4 on 6; P1 4:00 goal A 6; P1 3:00 end"
+  expect breaches(breach) == ["P1 5:00, 1 2 3 6: 2:00 1-0"]
+  expect breaches(breach + "; insert after 21 P1 5:00 sub A off 1 on 5").is_empty()
+  expect breaches(breach + "; fix 9 player A 6 1.0 +female").is_empty()
+  expect refusal(breach + "; void 21") == "22: 6 isn't on court"
+  expect refusal(breach + "; fix 22 P1 4:00 goal A 4") == "24: 4 isn't on court"
+}

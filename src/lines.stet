@@ -61,7 +61,9 @@ pub fn read_each(lines: [Line], read: fn(Int, edit Words) fails Problem) {
     }
   }
 
-  if not mistakes.is_empty() { fail Mistakes { all: mistakes } }
+  if not mistakes.is_empty() {
+    fail Mistakes { all: mistakes.sorted_by(mistake => mistake.line else 0) }
+  }
 }
 
 // The part of a line that hasn't been read yet.

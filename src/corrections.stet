@@ -1,0 +1,94 @@
+// Applies the fix, void and insert lines. They work on text, before anything else is read, so they
+// can mend any line, even one that makes no sense as it was typed.
+import ./lines { Line, Problem, Words }
+
+const keywords: List<Text> = ["fix", "void", "insert"]
+
+pub type Change = fix(Text) | void | insert(Text)
+
+// `line` is where the correction was typed, and `target` is the earlier line that it names.
+pub data Correction { line: Int, target: Int, change: Change }
+
+fn is_correction(line: Line) -> Bool { keywords.has(line.keyword()) }
+
+// Returns the corrections that are in effect, in the order they were typed. Of the fixes and voids
+// for one line, that's the last which hasn't been voided itself.
+pub fn read(typed: [Line]) -> List<Correction> {
+  // A correction can only name an earlier line, so going backward settles each before it's reached.
+  var in_effect = List<Correction>(), settled = Set<Int>()
+  lines.read_each(typed.filter(is_correction).reversed(), (number, edit words) => {
+    if settled.has(number) {
+      _ = words.phrase()
+      return
+    }
+
+    correction = read_correction(number, edit words, typed[..number - 1])
+    if correction.change is :insert(_) or settled.add(correction.target) {
+      in_effect.push(correction)
+    }
+  })
+
+  in_effect.reversed()
+}
+
+fn read_correction(line: Int, edit words: Words, earlier: [Line]) -> Correction {
+  keyword = words.word("a keyword").lower_ascii()
+  if keyword == "insert" { words.keyword("after") }
+  target = words.value("the number of an earlier line", word => {
+    number = try word.parse_digits(10)
+    if 1 <= number <= earlier.size { number } else { none }
+  })
+
+  // Either of these most likely means that the scorer miscounted.
+  named = earlier[target - 1]
+  if keyword != "insert" and named.text.is_empty() {
+    fail Problem { message: "line {target} has nothing to correct" }
+  }
+
+  if keyword != "void" and is_correction(named) {
+    fail Problem { message: "line {target} is a correction, which can only be voided" }
+  }
+
+  change: Change = match keyword {
+    "fix" => :fix(read_new_line(edit words))
+    "insert" => :insert(read_new_line(edit words))
+    else => :void
+  }
+
+  Correction { line, target, change }
+}
+
+fn read_new_line(edit words: Words) -> Text {
+  if words.is_done() or keywords.has(words.peek().lower_ascii()) {
+    fail words.unexpected("the line as it should be")
+  }
+
+  words.phrase()
+}
+
+// Returns the log as it should have been typed, with no blank lines. A line that comes from a
+// correction has the correction's number, since that's where a mistake in it would be.
+pub fn apply(typed: [Line], corrections: [Correction]) -> List<Line> {
+  var voided = Set<Int>(), fixed = Map<Int, Line>(), inserted = Map<Int, List<Line>>()
+  for correction in corrections {
+    match correction.change {
+      :fix(text) => fixed[correction.target] = Line { number: correction.line, text }
+      :void => _ = voided.add(correction.target)
+      :insert(text) =>
+        inserted.get_or_insert(correction.target, []).push(Line { number: correction.line, text })
+    }
+  }
+
+  var corrected = List<Line>()
+  for line in typed {
+    if fixed.get(line.number) is some(fix) {
+      corrected.push(fix)
+    } else if not (line.text.is_empty() or is_correction(line) or voided.has(line.number)) {
+      corrected.push(line)
+    }
+
+    if inserted.get(line.number) is some(added) { corrected.extend(added) }
+  }
+
+  corrected
+}

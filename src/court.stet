@@ -98,6 +98,16 @@ pub fn Court.breaches(self, limit: Limit) -> List<Spell> {
   @spells.filter(spell => spell.lineup.is_over(limit))
 }
 
+// The spells that this player was in, added up. That includes any time in the penalty box.
+pub fn Court.tally_of(self, number: Int) -> Tally {
+  var tally = Tally {}
+  for spell in @spells {
+    if spell.lineup.has(number) { tally = tally.plus(spell.tally) }
+  }
+
+  tally
+}
+
 // Each lineup's spells added up, in the order in which the lineups first played.
 pub fn Court.by_lineup(self) -> Map<Lineup, Tally> {
   var tallies = Map<Lineup, Tally>()

@@ -16,11 +16,16 @@ pub fn of(input: [u8]) -> Record {
   typed = log.read(input)
   played = game.replay(typed)
   limit = typed.header.limit
-  var sections: List<Text> = [summary(typed, played), limit_check(typed, played)]
+  var sections: List<Text> = [
+    summary(typed, played),
+    score_by_period(typed, played),
+    limit_check(typed, played),
+  ]
   if not played.has_ended { sections.push(on_court_now(typed, played)) }
   for side in Side.all {
     name = typed.teams.on(side).name
     sections.push(section("{name}: lineups", lineups(played.court(side), limit)))
+    sections.push(section("{name}: players", player_table(typed, side, played.court(side))))
   }
 
   Record { text: sections.join("\n"), is_over_limit: played.is_over_limit(limit) }
@@ -53,6 +58,23 @@ fn summary(typed: Log, played: Game) -> Text {
   title = if typed.header.title.is_empty() { "" } else { line(typed.header.title) }
   scores = Side.all.map(side => "{typed.teams.on(side).name} {played.court(side).total.scored}")
   title + line(scores.join(", ")) + line("{status}, {clock.show(played.seconds_played())} played")
+}
+
+fn score_by_period(typed: Log, played: Game) -> Text {
+  var rows: List<List<Text>> = [["Team"]]
+  for side in Side.all { rows.push([typed.teams.on(side).code]) }
+  for period in 1..=played.now.period {
+    rows[0].push(typed.header.timing.period_name(period))
+    for at, side in Side.all {
+      goals = typed.events.count(event => {
+        event.stamp.period == period and event.action is :goal(by, _) and by == side
+      })
+
+      rows[at + 1].push("{goals}")
+    }
+  }
+
+  columns("L" + "R".repeat(played.now.period), rows)
 }
 
 fn limit_check(typed: Log, played: Game) -> Text {
@@ -98,6 +120,34 @@ fn lineups(court: Court, limit: Limit) -> Text {
 
   rows.push(["Total", "", ""] + tally_cells(court.total))
   columns("LRRRRRR", rows)
+}
+
+fn player_table(typed: Log, side: Side, court: Court) -> Text {
+  var goals = Map<Int, Int>()
+  for event in typed.events {
+    if event.action is :goal(by, some(scorer)) and by == side { goals.increment(scorer.number) }
+  }
+
+  var rows: List<List<Text>> = [
+    ["No.", "Name", "Class", "Allowance", "Time", "In box", "Goals", "+/-"],
+  ]
+  for member in typed.teams.on(side).members.values().sorted_by(member => member.player.number) {
+    player = member.player
+    tally = court.tally_of(player.number)
+    in_box = court.box.seconds_served(player.number)
+    rows.push([
+      "{player.number}",
+      member.name,
+      points.show(player.class),
+      if player.allowance > 0 { points.show(player.allowance) } else { "" },
+      clock.show(tally.seconds),
+      if in_box > 0 { clock.show(in_box) } else { "" },
+      "{goals.get(player.number) else 0}",
+      balance(tally),
+    ])
+  }
+
+  columns("RLRRRRRR", rows)
 }
 
 const lineup_titles: List<Text> = ["Lineup", "Points", "Allowed"]

@@ -50,3 +50,26 @@ test "a name can't send commands to the terminal" {
   text = of("game \u{1b}[2J\n" + opening.replace("Aces", "\u{1b}[31mAces")).text
   expect not text.has(0x1b)
 }
+
+test "goals are counted by period, as far as the game went" {
+  text = record_of("P1 0:00 goal A; P2 8:00 goal B; OT1 1:00 goal B; OT1 0:30 goal B").text
+  expect text.split_text("\n\n")[1].lines()
+    == ["Team  P1  P2  P3  P4  OT1", "A      1   0   0   0    0", "B      0   1   0   0    2"]
+}
+
+test "each player has a time, which includes the box, and a balance" {
+  record = record_of(
+    "P1 7:00 goal A 1; P1 6:00 penalty A 2; P1 5:48 goal B 1; P1 5:00 sub A off 4 on 7; "
+      + "P1 4:00 goal A; P1 0:00 end"
+  )
+  expect section_of(record, "Aces: players") == [
+    "No.  Name  Class  Allowance  Time  In box  Goals  +/-",
+    "  1          3.5             8:00              1   +1",
+    "  2          2.5             8:00    0:12      0   +1",
+    "  3          1.5             8:00              0   +1",
+    "  4          0.5             3:00              0    0",
+    "  5          3.0             0:00              0    0",
+    "  6          1.0             0:00              0    0",
+    "  7          1.0        0.5  5:00              0   +1",
+  ]
+}

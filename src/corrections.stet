@@ -6,8 +6,9 @@ const keywords: List<Text> = ["fix", "void", "insert"]
 
 pub type Change = fix(Text) | void | insert(Text)
 
-// `line` is where the correction was typed, and `target` is the earlier line that it names.
-pub data Correction { line: Int, target: Int, change: Change }
+// `line` is where the correction was typed, and `target` is the earlier line that it names, which
+// was typed as `was`.
+pub data Correction { line: Int, target: Int, was: Text, change: Change }
 
 fn is_correction(line: Line) -> Bool { keywords.has(line.keyword()) }
 
@@ -55,7 +56,7 @@ fn read_correction(line: Int, edit words: Words, earlier: [Line]) -> Correction 
     else => :void
   }
 
-  Correction { line, target, change }
+  Correction { line, target, was: named.text, change }
 }
 
 fn read_new_line(edit words: Words) -> Text {

@@ -1,12 +1,14 @@
 // Writes the game record.
 import printf
 import unicode { Align }
+import ./corrections { Correction }
 import ./court { Court, Tally }
+import ./events { Action }
 import ./game { Game }
 import ./header { Limit }
-import ./lineup { Lineup }
+import ./lineup { Lineup, Player }
 import ./log { Log }
-import ./roster { Side }
+import ./roster { Side, Teams }
 import ./clock
 import ./points
 
@@ -28,6 +30,8 @@ pub fn of(input: [u8]) -> Record {
     sections.push(section("{name}: players", player_table(typed, side, played.court(side))))
   }
 
+  if not typed.events.is_empty() { sections.push(play_by_play(typed)) }
+  if not typed.corrections.is_empty() { sections.push(correction_list(typed.corrections)) }
   Record { text: sections.join("\n"), is_over_limit: played.is_over_limit(limit) }
 }
 
@@ -148,6 +152,57 @@ fn player_table(typed: Log, side: Side, court: Court) -> Text {
   }
 
   columns("RLRRRRRR", rows)
+}
+
+fn play_by_play(typed: Log) -> Text {
+  var rows = List<List<Text>>(), home = 0, away = 0
+  for event in typed.events {
+    if event.action is :goal(:home, _) { home += 1 }
+    if event.action is :goal(:away, _) { away += 1 }
+    rows.push([
+      typed.header.timing.period_name(event.stamp.period),
+      clock.show(event.stamp.clock),
+      "{home}-{away}",
+      describe(event.action, typed.teams),
+    ])
+  }
+
+  section("Play by play", columns("LRRL", rows))
+}
+
+// Words the action as the scorer would type it.
+fn describe(action: Action, teams: Teams) -> Text {
+  match action {
+    :goal(side, none) => "goal {teams.on(side).code}"
+    :goal(side, some(scorer)) => "goal {teams.on(side).code} {scorer.number}"
+    :sub(side, change) =>
+      "sub {teams.on(side).code} off {places(change.off)} on {places(change.on)}"
+    :penalty(side, penalty) => {
+      full = if penalty.is_full { " full" } else { "" }
+      "penalty {teams.on(side).code} {penalty.number} {clock.show(penalty.seconds)}{full}"
+    }
+    :release(side, player) => "release {teams.on(side).code} {player.number}"
+    :end => "end"
+  }
+}
+
+fn places(players: [Player?]) -> Text {
+  players.map(place => if place is some(player) { "{player.number}" } else { "none" }).join(" ")
+}
+
+fn correction_list(in_effect: [Correction]) -> Text {
+  var text = ""
+  for correction in in_effect {
+    what = match correction.change {
+      :fix(now) => "changed line {correction.target} from '{correction.was}' to '{now}'"
+      :void => "voided line {correction.target}, '{correction.was}'"
+      :insert(added) => "inserted '{added}' after line {correction.target}"
+    }
+
+    text.add(line("Line {correction.line} {what}"))
+  }
+
+  section("Corrections", text)
 }
 
 const lineup_titles: List<Text> = ["Lineup", "Points", "Allowed"]

@@ -73,3 +73,24 @@ test "each player has a time, which includes the box, and a balance" {
     "  7          1.0        0.5  5:00              0   +1",
   ]
 }
+
+test "the play by play is the corrected log, and the corrections in effect are listed" {
+  record = record_of(
+    "p1 07:00 goal a 2; P1 6:00 goal B; P1 5:00 PENALTY b 1 full; fix 21 P1 7:00 goal A 3; "
+      + "fix 21 P1 7:00 goal A 1; void 22; P1 4:50 release B 1; "
+      + "insert after 23 P1 5:00 sub A off 1 2 on 5 none; P1 4:00 goal B; P1 0:00 end"
+  )
+  expect section_of(record, "Play by play") == [
+    "P1  7:00  1-0  goal A 1",
+    "P1  5:00  1-0  penalty B 1 0:30 full",
+    "P1  5:00  1-0  sub A off 1 2 on 5 none",
+    "P1  4:50  1-0  release B 1",
+    "P1  4:00  1-1  goal B",
+    "P1  0:00  1-1  end",
+  ]
+  expect section_of(record, "Corrections") == [
+    "Line 25 changed line 21 from 'p1 07:00 goal a 2' to 'P1 7:00 goal A 1'",
+    "Line 26 voided line 22, 'P1 6:00 goal B'",
+    "Line 28 inserted 'P1 5:00 sub A off 1 2 on 5 none' after line 23",
+  ]
+}

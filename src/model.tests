@@ -1,0 +1,280 @@
+// Plays random games a second at a time, as README.md describes them, and compares the record.
+// The model shares no code with the program, and counts points as floats.
+import random
+import ./record
+
+data ModelPlayer { class: F64, is_female: Bool, is_veteran: Bool, in_box: Int = 0, goals: Int = 0 }
+data Sentence { number: Int, left: Int, is_full: Bool }
+
+// One second of play or one goal, and who was on court for it.
+data Play { numbers: List<Int>, seconds: Int, scored: Int, conceded: Int }
+
+data ModelTeam {
+  code: Text,
+  players: List<ModelPlayer>,  // by number
+  on_court: List<Int> = [0, 1, 2, 3],
+  box: List<Sentence> = [],
+  plays: List<Play> = [],
+}
+
+data Model { teams: List<ModelTeam>, period: Int = 1, clock: Int = 120, log: List<Text> }
+
+fn as_clock(seconds: Int) -> Text { "{seconds / 60}:{seconds % 60 / 10}{seconds % 10}" }
+
+fn signed(n: Int) -> Text {
+  if n > 0 { "+{n}" } else { "{n}" }
+}
+
+fn ModelTeam.points(self, numbers: [Int]) -> F64 { numbers.sum(number => @players[number].class) }
+
+fn ModelTeam.allowed(self, numbers: [Int]) -> F64 {
+  var allowed = 8.0
+  for number in numbers {
+    player = @players[number]
+    if player.is_female {
+      allowed += if player.class < 2.0 { 0.5 } else { 1.0 }
+    }
+
+    if player.is_veteran { allowed += 0.5 }
+  }
+
+  if allowed > 9.5 { 9.5 } else { allowed }
+}
+
+fn ModelTeam.is_illegal(self, numbers: [Int]) -> Bool { @points(numbers) > @allowed(numbers) }
+fn ModelTeam.is_boxed(self, number: Int) -> Bool { @box.any(sentence => sentence.number == number) }
+fn ModelTeam.goals(self) -> Int { @plays.sum(play => play.scored) }
+
+fn ModelTeam.is_serving(self, at: Int) -> Bool {
+  @box[..at].all(earlier => earlier.number != @box[at].number)
+}
+
+fn ModelTeam.note(edit self, seconds: Int, scored: Int, conceded: Int) {
+  @plays.push(Play { numbers: @on_court.sorted(), seconds, scored, conceded })
+}
+
+fn Model.new(edit rng: random.Rng) -> Model {
+  var teams = List<ModelTeam>()
+  var log: List<Text> = [
+    "periods 2 2:00",
+    "overtime 1:00",
+    "limit 8",
+    "cap 9.5",
+    "allowance female 0.5 for 0.5-1.5",
+    "allowance female 1 for 2-3.5",
+    "allowance veteran 0.5",
+  ]
+  for code in ["A", "B"] {
+    var players = List<ModelPlayer>()
+    log.push("team {code}")
+    log.push("start {code} 3 1 0 2")
+    for number in 0..6 {
+      class = F64(1 + rng.below(7)) / 2.0
+      player = ModelPlayer { class, is_female: rng.below(4) == 0, is_veteran: rng.below(4) == 0 }
+      female = if player.is_female { "+female" } else { "" }
+      log.push(
+        "player {code} {number} {class} {female} {if player.is_veteran { "+veteran" } else { "" }}"
+      )
+      players.push(player)
+    }
+
+    teams.push(ModelTeam { code, players })
+  }
+
+  Model { teams, log }
+}
+
+fn Model.write(edit self, action: Str) {
+  period = if @period <= 2 { "P{@period}" } else { "OT{@period - 2}" }
+  @log.push("{period} {as_clock(@clock)} {action}")
+}
+
+// Plays one second, or starts the next period.
+fn Model.tick(edit self) {
+  if @clock == 0 {
+    if @period >= 2 and @teams[0].goals() != @teams[1].goals() { return }
+    @period += 1
+    @clock = if @period <= 2 { 120 } else { 60 }
+    return
+  }
+
+  @clock -= 1
+  for edit team in @teams {
+    team.note(1, 0, 0)
+    for at in 0..team.box.size {
+      if team.is_serving(at) {
+        team.box[at].left -= 1
+        team.players[team.box[at].number].in_box += 1
+      }
+    }
+
+    team.box.retain(sentence => sentence.left > 0)
+  }
+}
+
+fn Model.goal(edit self, side: Int, number: Int) {
+  @write("goal {@teams[side].code} {number}")
+  @teams[side].players[number].goals += 1
+  @teams[side].note(0, 1, 0)
+  edit other = @teams[1 - side]
+  other.note(0, 0, 1)
+  for at in 0..other.box.size {
+    if other.is_serving(at) and not other.box[at].is_full {
+      _ = other.box.remove(at)
+      break
+    }
+  }
+}
+
+// Makes one random move, if it's possible.
+fn Model.step(edit self, edit rng: random.Rng) {
+  side = rng.below(2)
+  code = copy @teams[side].code
+  number = rng.below(6)
+  other = rng.below(6)
+  is_on = @teams[side].on_court.has(number)
+  is_boxed = @teams[side].is_boxed(number)
+  match rng.below(12) {
+    0 => @tick()
+    1 | 2 => for _ in 0..rng.below(40) { @tick() }
+    3 | 4 if is_on and not is_boxed => @goal(side, number)
+    5..=8 if is_on and not is_boxed and not @teams[side].on_court.has(other) => {
+      @teams[side].on_court.retain(on => on != number)
+      plays_short = rng.below(8) == 0
+      if not plays_short { @teams[side].on_court.push(other) }
+      @write("sub {code} off {number} on {if plays_short { "none" } else { "{other}" }}")
+    }
+    5..=8 if not is_on and @teams[side].on_court.size < 4 => {
+      @teams[side].on_court.push(number)
+      @write("sub {code} off none on {number}")
+    }
+    9 | 10 if is_on => {
+      @teams[side].box.push(Sentence {
+        number,
+        left: if other < 2 { 60 } else { 30 },
+        is_full: other == 0,
+      })
+
+      @write("penalty {code} {number} {["1:00 full", "1:00"].get(other) else ""}")
+    }
+    11 if is_boxed => {
+      @teams[side].box.retain(sentence => sentence.number != number)
+      @write("release {code} {number}")
+    }
+    else => {}
+  }
+}
+
+fn random_game(edit rng: random.Rng) -> Model {
+  var model = Model.new(edit rng)
+  for _ in 0..rng.below(120) { model.step(edit rng) }
+  model.write("end")
+  model
+}
+
+fn totals(plays: [Play]) -> Text {
+  scored = plays.sum(play => play.scored)
+  conceded = plays.sum(play => play.conceded)
+  "{as_clock(plays.sum(play => play.seconds))} {scored} {conceded} {signed(scored - conceded)}"
+}
+
+// The row for these plays, which are all by one lineup.
+fn ModelTeam.row(self, plays: [Play]) -> Text {
+  numbers = plays[0].numbers
+  places = numbers.map(number => "{number} ").join("") + "none ".repeat(4 - numbers.size)
+  "{places}{@points(numbers).to_fixed(1)} {@allowed(numbers).to_fixed(1)} {totals(plays)}"
+}
+
+fn ModelTeam.lineup_rows(self) -> List<Text> {
+  rows = @plays.group_by(play => copy play.numbers).map((numbers, plays) => {
+    @row(plays) + if @is_illegal(numbers) { " OVER" } else { "" }
+  })
+
+  rows + ["Total {totals(@plays)}"]
+}
+
+fn ModelTeam.breach_rows(self) -> List<Text> {
+  @plays
+    .chunks_by(play => copy play.numbers)
+    .filter(plays => @is_illegal(plays[0].numbers))
+    .map(plays => "{@code} {@row(plays)}")
+}
+
+fn ModelTeam.player_row(self, number: Int) -> Text {
+  player = @players[number]
+  plays = @plays.filter(play => play.numbers.has(number))
+  extra = @allowed([number]) - 8.0
+  "{number} {player.class.to_fixed(1)} {if extra > 0.0 { extra.to_fixed(1) + " " } else { "" }}"
+    + "{as_clock(plays.sum(play => play.seconds))} "
+    + "{if player.in_box > 0 { as_clock(player.in_box) + " " } else { "" }}"
+    + "{player.goals} {signed(plays.sum(play => play.scored - play.conceded))}"
+}
+
+// The lines of a section of the record, after its first `skip`, with single spaces.
+fn rows_of(text: Str, title: Str, skip: Int) -> List<Text> {
+  section = text.split_text("\n\n").first_where(part => part.starts_with("== {title}"))
+    else panic("no section {title}")
+  rows = section.lines().map(row => row.words().list().join(" "))
+  copy rows[min(skip, rows.size)..]
+}
+
+test "the record agrees with a game that's played second by second" (seed: u64) {
+  var rng = random.new(seed)
+  model = random_game(edit rng)
+  result = record.of(model.log.join("\n"))
+  for team in model.teams {
+    expect rows_of(result.text, "{team.code}: lineups", 2).sorted() == team.lineup_rows().sorted()
+    expect rows_of(result.text, "{team.code}: players", 2)
+      == List.filled_by(6, number => team.player_row(number))
+  }
+
+  // When each breach began is left to the examples in game.tests.
+  breaches = model.teams.flat_map(team => team.breach_rows())
+  reported = rows_of(result.text, "Limit", 3).map(row => {
+    words = row.words().list()
+    "{words[0]} {words[3..].join(" ")}"
+  })
+
+  expect reported == breaches
+  expect result.is_over_limit == not breaches.is_empty()
+}
+
+// Types the log with wrong, extra and missing lines, and corrects each of them sooner or later.
+fn typed_badly(log: [Text], edit rng: random.Rng) -> List<Text> {
+  var typed: List<Text> = ["# a game"], owed = List<Text>(), last_line = 1
+  for line in log {
+    wrong = if rng.below(2) == 0 { "oops" } else { copy log[rng.below(log.size)] }
+    slip = rng.below(10)
+    if slip == 0 {
+      owed.push("insert after {last_line} {line}")
+      continue
+    }
+
+    if slip == 1 {
+      typed.push(wrong)
+      owed.push("void {typed.size}")
+    }
+
+    typed.push(if slip == 2 or slip == 3 { wrong } else { line })
+    last_line = typed.size
+    if slip == 3 { typed.push("fix {last_line} still wrong") }
+    if slip == 2 or slip == 3 { owed.push("fix {last_line} {line}") }
+    if slip == 4 {
+      typed.push(if rng.below(2) == 0 { "void {last_line}" } else { "fix {last_line} {wrong}" })
+      owed.push("void {typed.size}")
+    }
+
+    if rng.below(5) == 0 { typed.append(replace(edit owed, [])) }
+  }
+
+  typed + owed
+}
+
+test "a corrected log gives the same record as one that was typed right" (seed: u64) {
+  var rng = random.new(seed)
+  log = random_game(edit rng).log
+  clean = record.of(log.join("\n"))
+  corrected = record.of(typed_badly(log, edit rng).join("\n"))
+  expect corrected.text.cut_text("\n== Corrections").0 == clean.text
+  expect corrected.is_over_limit == clean.is_over_limit
+}

@@ -1,0 +1,34 @@
+#!/bin/sh
+# Runs the longest game that a header can describe: 99 periods of 99:59, with a substitution and a
+# goal every 10 seconds, and a correction of every hundredth goal.
+set -eu
+
+awk 'BEGIN {
+  print "periods 99 99:59"
+  print "limit 8.0"
+  for (t = 0; t < 2; t++) {
+    code = t ? "B" : "A"
+    print "team " code
+    print "start " code " 0 1 2 3"
+    for (n = 0; n < 100; n++) print "player " code " " n " 2.0"
+  }
+  line = 206
+  for (period = 1; period <= 99; period++) {
+    for (left = 5990; left >= 0; left -= 10) {
+      stamp = sprintf("P%d %d:%02d", period, left / 60, left % 60)
+      print stamp " goal A"
+      line++
+      if (step % 100 == 0) { print "fix " line " " stamp " goal B"; line++ }
+      print stamp " sub A off " step % 100 " on " (step + 4) % 100
+      line++
+      step++
+    }
+  }
+  print "P99 0:00 end"
+}' > log
+
+"$PROGRAM" log > out
+grep -qx 'A 58806, B 594' out
+grep -qx 'Final, 9898:21 played' out
+test "$(grep -c '^Total  *9898:21 ' out)" = 2
+test "$(grep -c '^Line .* changed line ' out)" = 594

@@ -16,6 +16,14 @@ pub fn Tally.plus(self, other: Tally) -> Tally {
   }
 }
 
+// Some time has passed or a goal was scored.
+spec fn is_play(tally: Tally) -> Bool {
+  tally.seconds >= 0
+    and tally.scored >= 0
+    and tally.conceded >= 0
+    and tally.seconds + tally.scored + tally.conceded > 0
+}
+
 // An unbroken stretch of play by one lineup.
 pub data Spell { lineup: Lineup, since: Stamp, tally: Tally }
 
@@ -28,12 +36,19 @@ pub type Court {
   pub readonly spells: List<Spell> = [],
   pub readonly total: Tally = Tally {},
 }
+  // A player serving a penalty is in the lineup, and so counts toward the limit.
+  claim every penalty in @box.pending { @lineup.has(penalty.number) }
+
+  // Every spell saw some play.
+  claim every spell in @spells { is_play(spell.tally) }
 
 pub fn Court.new(take starters: Lineup, tip_off: Stamp) -> Court {
   Court { lineup: starters, changed_at: tip_off }
 }
 
 pub fn Court.substitute(edit self, change: Substitution, stamp: Stamp) {
+  claim @spells == old @spells and @total == old @total
+
   var next = copy @lineup
   for place in change.off {
     if place is some(player) { next.remove(player.number) }
@@ -85,6 +100,15 @@ pub fn Court.concede(edit self) {
 }
 
 fn Court.credit(edit self, play: Tally) {
+  proved require is_play(play)
+
+  // The play goes to the lineup on court, and no earlier spell is lost or changes hands.
+  claim @spells.last() is some(last) and last.lineup == @lineup
+  claim @spells.size >= (old @spells).size
+  claim every at, spell in old @spells {
+    if spell.lineup == @lineup { @spells[at].lineup == @lineup } else { @spells[at] == spell }
+  }
+
   @total = @total.plus(play)
   if edit @spells.last() is some(spell) and spell.lineup == @lineup {
     spell.tally = spell.tally.plus(play)
@@ -95,6 +119,8 @@ fn Court.credit(edit self, play: Tally) {
 
 // The spells that were played over the limit.
 pub fn Court.breaches(self, limit: Limit) -> List<Spell> {
+  claim result == @spells.filter(spell => lineup.breaks_limit(spell.lineup.players, limit))
+
   @spells.filter(spell => spell.lineup.is_over(limit))
 }
 

@@ -6,6 +6,7 @@ import ./header { Limit }
 import ./lines { Problem }
 import ./log { Log }
 import ./roster { Side }
+import ./lineup
 
 pub type Game {
   timing: Timing,
@@ -41,11 +42,23 @@ pub fn Game.seconds_played(self) -> Int { @timing.elapsed(@now) }
 
 // Whether a lineup played over the limit, or would if the game went on as it stands.
 pub fn Game.is_over_limit(self, limit: Limit) -> Bool {
+  claim if @has_ended {
+    result == any spell in @home.spells + @away.spells {
+      lineup.breaks_limit(spell.lineup.players, limit)
+    }
+  }
+
   has_played = not (@home.breaches(limit).is_empty() and @away.breaches(limit).is_empty())
   has_played or (not @has_ended and (@home.lineup.is_over(limit) or @away.lineup.is_over(limit)))
 }
 
 fn Game.apply(edit self, event: Event) {
+  // Within a stoppage nothing is played, so no lineup can be judged.
+  claim if @timing.elapsed(event.stamp) == old @seconds_played()
+      and event.action is not :goal(_, _) {
+    @home.spells == old @home.spells and @away.spells == old @away.spells
+  }
+
   if @has_ended { fail Problem { message: "the game has already ended" } }
 
   @run_clock_to(event.stamp)

@@ -11,6 +11,9 @@ pub data Player { number: Int, class: HalfPoints, allowance: Size = 0 }
 // Includes anyone who is in the penalty box. The players are in order of number, so two lineups
 // of the same players are equal.
 pub type Lineup { pub readonly players: List<Player> = [] }
+  // There's no fifth player, and nobody is on court twice.
+  claim @players.size <= places
+  claim every i in 1..@players.size { @players[i - 1].number < @players[i].number }
 
 pub fn Lineup.empty() -> Lineup { Lineup {} }
 
@@ -45,7 +48,23 @@ pub fn Lineup.allowed(self, limit: Limit) -> Size {
   if limit.cap is some(cap) { min(raised, cap) } else { raised }
 }
 
-pub fn Lineup.is_over(self, limit: Limit) -> Bool { @points() > @allowed(limit) }
+// The rule, for claims: the classes have to fit under the limit with allowances, and under the cap.
+pub spec fn breaks_limit(players: [Player], limit: Limit) -> Bool {
+  classes = players.sum(player => player.class)
+  classes > limit.base + players.sum(player => player.allowance)
+    or (limit.cap is some(cap) and classes > cap)
+}
+
+pub fn Lineup.is_over(self, limit: Limit) -> Bool {
+  claim result == breaks_limit(@players, limit)
+
+  // An allowance never counts against a team: a lineup under the plain limit is always legal.
+  claim if @players.sum(player => player.class) <= limit.base <= (limit.cap else limit.base) {
+    not result
+  }
+
+  @points() > @allowed(limit)
+}
 
 // The players' numbers, with "none" for each empty place.
 pub fn Lineup.numbers(self) -> Text {

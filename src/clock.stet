@@ -59,6 +59,13 @@ pub fn Timing.tip_off(self) -> Stamp { Stamp { period: 1, clock: @period_length 
 // The seconds of play since the tip-off. The end of one period and the start of the next are the
 // same instant, which makes the break between them one stoppage.
 pub fn Timing.elapsed(self, stamp: Stamp) -> Int {
+  // The earlier periods in full, and what has run off the clock in this one.
+  claim result
+    == min(stamp.period - 1, @periods) * @period_length
+      + max(stamp.period - 1 - @periods, 0) * @overtime_length
+      + (if stamp.period > @periods { @overtime_length } else { @period_length })
+      - stamp.clock
+
   regular = min(stamp.period, @periods)
   regular * @period_length + (stamp.period - regular) * @overtime_length - stamp.clock
 }

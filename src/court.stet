@@ -27,6 +27,13 @@ spec fn is_play(tally: Tally) -> Bool {
 // An unbroken stretch of play by one lineup.
 pub data Spell { lineup: Lineup, since: Stamp, tally: Tally }
 
+// The tally is these spells added up.
+pub spec fn adds_up(spells: [Spell], tally: Tally) -> Bool {
+  tally.seconds == spells.sum(spell => spell.tally.seconds)
+    and tally.scored == spells.sum(spell => spell.tally.scored)
+    and tally.conceded == spells.sum(spell => spell.tally.conceded)
+}
+
 // A substitution only changes `lineup`. It takes play to make a spell, and only spells are judged,
 // so the lineups that a team passes through during a stoppage leave no trace.
 pub type Court {
@@ -38,6 +45,8 @@ pub type Court {
 }
   // A player serving a penalty is in the lineup, and so counts toward the limit.
   claim every penalty in @box.pending { @lineup.has(penalty.number) }
+
+  claim adds_up(@spells, @total)
 
   // Every spell saw some play.
   claim every spell in @spells { is_play(spell.tally) }
@@ -136,10 +145,30 @@ pub fn Court.tally_of(self, number: Int) -> Tally {
 
 // Each lineup's spells added up, in the order in which the lineups first played.
 pub fn Court.by_lineup(self) -> Map<Lineup, Tally> {
+  claim result.values().sum(tally => tally.seconds) == @total.seconds
+  claim result.values().sum(tally => tally.scored) == @total.scored
+  claim result.values().sum(tally => tally.conceded) == @total.conceded
+  claim every players, tally in result {
+    adds_up(@spells.filter(spell => spell.lineup == players), tally)
+  }
+
   var tallies = Map<Lineup, Tally>()
-  for spell in @spells {
-    edit tally = tallies.get_or_insert(spell.lineup, Tally {})
-    tally = tally.plus(spell.tally)
+  for at, spell in @spells {
+    invariant tallies.values().sum(tally => tally.seconds)
+      == @spells[..at].sum(done => done.tally.seconds)
+    invariant tallies.values().sum(tally => tally.scored)
+      == @spells[..at].sum(done => done.tally.scored)
+    invariant tallies.values().sum(tally => tally.conceded)
+      == @spells[..at].sum(done => done.tally.conceded)
+    invariant every players: Lineup {
+      adds_up(
+        @spells[..at].filter(done => done.lineup == players),
+        tallies.get(players) else Tally {},
+      )
+    }
+
+    edit sum = tallies.get_or_insert(spell.lineup, Tally {})
+    sum = sum.plus(spell.tally)
   }
 
   tallies

@@ -15,9 +15,24 @@ pub type Game {
   pub readonly now: Stamp,
   pub readonly has_ended: Bool = false,
 }
+  claim @now.clock <= @timing.length_of(@now.period)
+
+  // Both teams' lineups have played all of the game time, and each goal is against the other team.
+  claim @home.total.seconds == @timing.elapsed(@now) == @away.total.seconds
+  claim @home.total.scored == @away.total.conceded and @away.total.scored == @home.total.conceded
 
 // Stops at the first impossible event, since who is on court isn't known after it.
 pub fn replay(log: Log) -> Game {
+  // No goal is lost or counted twice, and the game is played up to its last event.
+  claim if succeeds {
+    result.home.total.scored == log.events.count(event => event.action is :goal(:home, _))
+      and result.away.total.scored == log.events.count(event => event.action is :goal(:away, _))
+  }
+
+  claim if succeeds and log.events.last() is some(last) {
+    result.seconds_played() == log.header.timing.elapsed(last.stamp)
+  }
+
   timing = log.header.timing
   now = timing.tip_off()
   var game = Game {
@@ -27,7 +42,13 @@ pub fn replay(log: Log) -> Game {
     now,
   }
 
-  for event in log.events {
+  for at, event in log.events {
+    invariant game.timing == timing and (at == 0 or game.now == log.events[at - 1].stamp)
+    invariant game.home.total.scored
+      == log.events[..at].count(done => done.action is :goal(:home, _))
+    invariant game.away.total.scored
+      == log.events[..at].count(done => done.action is :goal(:away, _))
+
     game.apply(event) catch problem { fail lines.mistake_at(event.line, problem.message) }
   }
 
@@ -53,6 +74,15 @@ pub fn Game.is_over_limit(self, limit: Limit) -> Bool {
 }
 
 fn Game.apply(edit self, event: Event) {
+  claim @timing == old @timing
+  claim if succeeds {
+    @now == event.stamp
+      and @home.total.scored
+        == old @home.total.scored + (if event.action is :goal(:home, _) { 1 } else { 0 })
+      and @away.total.scored
+        == old @away.total.scored + (if event.action is :goal(:away, _) { 1 } else { 0 })
+  }
+
   // Within a stoppage nothing is played, so no lineup can be judged.
   claim if @timing.elapsed(event.stamp) == old @seconds_played()
       and event.action is not :goal(_, _) {
@@ -82,6 +112,8 @@ fn Game.apply(edit self, event: Event) {
 }
 
 fn Game.run_clock_to(edit self, stamp: Stamp) {
+  require stamp.clock <= @timing.length_of(stamp.period)  // This was checked as the line was read.
+
   if stamp.is_before(@now) {
     fail Problem {
       message: "{@timing.stamp_text(stamp)} is out of order, after {@timing.stamp_text(@now)}",

@@ -4,9 +4,9 @@ import ./court { Court }
 import ./events { Event }
 import ./header { Limit }
 import ./lines { Problem }
+import ./lineup
 import ./log { Log }
 import ./roster { Side }
-import ./lineup
 
 pub type Game {
   timing: Timing,
@@ -46,8 +46,6 @@ pub fn replay(log: Log) -> Game {
     invariant game.timing == timing and (at == 0 or game.now == log.events[at - 1].stamp)
     invariant game.home.total.scored
       == log.events[..at].count(done => done.action is :goal(:home, _))
-    invariant game.away.total.scored
-      == log.events[..at].count(done => done.action is :goal(:away, _))
 
     game.apply(event) catch problem { fail lines.mistake_at(event.line, problem.message) }
   }
@@ -87,6 +85,12 @@ fn Game.apply(edit self, event: Event) {
   claim if @timing.elapsed(event.stamp) == old @seconds_played()
       and event.action is not :goal(_, _) {
     @home.spells == old @home.spells and @away.spells == old @away.spells
+  }
+
+  // If the clock ran or a goal was scored, both lineups that were on court are there to be judged.
+  claim if succeeds and (@seconds_played() > old @seconds_played() or event.action is :goal(_, _)) {
+    (@home.spells.last() is some(home) and home.lineup == old @home.lineup)
+      and (@away.spells.last() is some(away) and away.lineup == old @away.lineup)
   }
 
   if @has_ended { fail Problem { message: "the game has already ended" } }

@@ -11,6 +11,9 @@ SPEC.md is a short brief, so these were decided here. The owner may want them ot
 - **Can a player in the penalty box be substituted?** No: the log is refused, since the player has
   to go on counting toward the limit. After an injury or an ejection, the scorer releases the
   player, makes the substitution, and gives the substitute what's left of the penalty.
+- **Which rules for penalties and overtime?** The brief gives none. The other team's goal ends the
+  oldest penalty that's being served, unless it's marked `full`. Overtime without a tie is refused,
+  as it most likely means that a goal is missing.
 - **What does a lineup over the limit cost?** That's for the officials. The record reports it, and
   its time and goals count as they were played.
 
@@ -22,3 +25,24 @@ SPEC.md is a short brief, so these were decided here. The owner may want them ot
 5. Every goal is credited to exactly one lineup of each team, so the balances add up to the score.
 6. A corrected log gives the same game as one that was typed right the first time.
 7. A log that contradicts itself gets no record, and I'm told which line to look at.
+
+## Other rules
+- Header, roster and `start` lines hold for the whole game, wherever they're typed.
+- The lines of one stoppage are applied in the order typed, so each has to name players who are on
+  or off court at that point. Only the limit waits for the end of the stoppage.
+- A substitution that no play follows before `end` isn't judged.
+- A breach that's left and resumed within one stoppage is listed once.
+- Points run from 0.0 to 99.5, and classes aren't held to the usual 0.5 to 3.5. A clock shows at
+  most 99:59, and a game has at most 99 periods and 99 overtimes.
+- A player's number is a whole number, so 07 is 7, and 00 is 0.
+- A +tag with no allowance in the header is refused. One whose classes leave the player out adds
+  nothing. Two allowances for one tag can't share a class, and the cap can't be below the limit.
+- A player's penalties are served one after the other, and carry over between periods. `release`
+  ends them all, and is refused for a player who is already out of the box.
+- Fixing or voiding a blank line or a comment is refused. An inserted line stays even if the line
+  that it follows is voided, and several after one line keep the order they were typed in.
+- A mistake in a corrected or inserted line is reported at the line of the correction.
+- Mistakes are reported a stage at a time: corrections, unknown lines, header, teams, players,
+  starting lineups, then events. Of the events that couldn't have happened, only the first is.
+- The log has to be UTF-8, and a correction can't mend a line that isn't. Control characters in
+  names are printed as U+FFFD.

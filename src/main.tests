@@ -3,6 +3,8 @@ import server/scenarios { CommandResult, run_command, start_command }
 import ./helpers { opening }
 
 const legal_game = opening + "P1 5:00 goal A 1\nP4 0:00 end\n"
+const example_log: [u8] = embed "../examples/final.txt"
+const example_record: [u8] = embed "../examples/final.record.txt"
 
 fn with_tool(scene: fn()) {
   scenarios.run(main, autostart: false, files: [("game.txt", legal_game)], scene)
@@ -22,6 +24,13 @@ test "a game with a breach gets its record, and exits with 1" with scenarios {
   with_tool(() => {
     expect run_command("", input: input)
       == CommandResult { exit_code: 1, stdout: record.of(input).text }
+  })
+}
+
+test "the example game gives the example record" with scenarios {
+  with_tool(() => {
+    expect run_command("", input: example_log.utf8_lossy())
+      == CommandResult { exit_code: 1, stdout: example_record.utf8_lossy() }
   })
 }
 

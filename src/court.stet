@@ -44,7 +44,9 @@ pub type Court {
   pub readonly total: Tally = Tally {},
 }
   // A player serving a penalty is in the lineup, and so counts toward the limit.
-  claim every penalty in @box.pending { @lineup.has(penalty.number) }
+  claim every penalty in @box.pending {
+    any player in @lineup.players { player.number == penalty.number }
+  }
 
   claim adds_up(@spells, @total)
 

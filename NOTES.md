@@ -30,6 +30,8 @@ SPEC.md is a short brief, so these were decided here. The owner may want them ot
 - Header, roster and `start` lines hold for the whole game, wherever they're typed.
 - The lines of one stoppage are applied in the order typed, so each has to name players who are on
   or off court at that point. Only the limit waits for the end of the stoppage.
+- A substitution can't bring on a player that it takes off, and each `none` after `off` has to be a
+  place that was empty before the line.
 - A substitution that no play follows before `end` isn't judged.
 - A breach that's left and resumed within one stoppage is listed once.
 - Points run from 0.0 to 99.5, and classes aren't held to the usual 0.5 to 3.5. A clock shows at

@@ -66,7 +66,14 @@ pub fn Court.substitute(edit self, change: Substitution, stamp: Stamp) {
   }
 
   for place in change.on {
-    if place is some(player) { next.add(player) }
+    if place is some(player) {
+      if @lineup.has(player.number) { fail lineup.already_on_court(player.number) }
+      next.add(player)
+    }
+  }
+
+  if @lineup.players.size + change.off.count(place => place is none) > lineup.places {
+    fail Problem { message: "there are too few empty places on court" }
   }
 
   // A player in the box has to stay in the lineup, to go on counting toward the limit.

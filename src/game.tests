@@ -89,6 +89,20 @@ test "an impossible event is refused" {
   expect refusal("P1 5:00 sub A off none on 5") == "21: there's no empty place on court for 5"
 }
 
+test "a substitution can't bring on a player that it takes off" {
+  expect refusal("P1 5:00 sub A off 1 on 1") == "21: 1 is already on court"
+  expect refusal("P1 5:00 penalty A 1; P1 5:00 sub A off 1 2 on 5 1") == "22: 1 is already on court"
+}
+
+test "a substitution can't name an empty place that isn't there" {
+  expect refusal("P1 5:00 sub A off none 1 on 5 none")
+    == "21: there are too few empty places on court"
+  short = "P1 5:00 sub A off 1 on none; "
+  expect refusal(short + "P1 5:00 sub A off none 2 on 5 none") == "no mistakes"
+  expect refusal(short + "P1 5:00 sub A off none none on 5 none")
+    == "22: there are too few empty places on court"
+}
+
 // The seconds that the home team's 1 and 2 spent in the box, in a whole game.
 fn served(script: Str) -> (Int, Int) {
   box = game_of(script + "; P4 0:00 end").home.box

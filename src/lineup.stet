@@ -20,10 +20,7 @@ pub fn Lineup.empty() -> Lineup { Lineup {} }
 pub fn Lineup.has(self, number: Int) -> Bool { @players.any(player => player.number == number) }
 
 pub fn Lineup.add(edit self, player: Player) {
-  if @has(player.number) {
-    fail Problem { message: "{player.number} is already on court" }
-  }
-
+  if @has(player.number) { fail already_on_court(player.number) }
   if @players.size == places {
     fail Problem { message: "there's no empty place on court for {player.number}" }
   }
@@ -38,6 +35,10 @@ pub fn Lineup.remove(edit self, number: Int) {
 }
 
 pub fn not_on_court(number: Int) -> Problem { Problem { message: "{number} isn't on court" } }
+
+pub fn already_on_court(number: Int) -> Problem {
+  Problem { message: "{number} is already on court" }
+}
 
 // The players' classes added up, in half points.
 pub fn Lineup.points(self) -> Size { @players.sum(player => player.class) }

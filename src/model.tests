@@ -6,18 +6,27 @@ import ./record
 data ModelPlayer { class: F64, is_female: Bool, is_veteran: Bool, in_box: Int = 0, goals: Int = 0 }
 data Sentence { number: Int, left: Int, is_full: Bool }
 
-// One second of play or one goal, and who was on court for it.
-data Play { numbers: List<Int>, seconds: Int, scored: Int, conceded: Int }
+// One second of play or one goal, who was on court for it, and when they last changed.
+data Play { numbers: List<Int>, since: Text, seconds: Int, scored: Int, conceded: Int }
 
 data ModelTeam {
   code: Text,
   players: List<ModelPlayer>,  // by number
   on_court: List<Int> = [0, 1, 2, 3],
+  changed_at: Text = "P1 2:00",
   box: List<Sentence> = [],
   plays: List<Play> = [],
+  goals_by_period: List<Int> = [0],
 }
 
-data Model { teams: List<ModelTeam>, period: Int = 1, clock: Int = 120, log: List<Text> }
+data Model {
+  teams: List<ModelTeam>,
+  period: Int = 1,
+  clock: Int = 120,
+  has_ended: Bool = false,
+  log: List<Text>,
+  play_by_play: List<Text> = [],
+}
 
 fn as_clock(seconds: Int) -> Text { "{seconds / 60}:{seconds % 60 / 10}{seconds % 10}" }
 
@@ -50,7 +59,7 @@ fn ModelTeam.is_serving(self, at: Int) -> Bool {
 }
 
 fn ModelTeam.note(edit self, seconds: Int, scored: Int, conceded: Int) {
-  @plays.push(Play { numbers: @on_court.sorted(), seconds, scored, conceded })
+  @plays.push(Play { numbers: @on_court.sorted(), since: @changed_at, seconds, scored, conceded })
 }
 
 fn Model.new(edit rng: random.Rng) -> Model {
@@ -84,9 +93,16 @@ fn Model.new(edit rng: random.Rng) -> Model {
   Model { teams, log }
 }
 
-fn Model.write(edit self, action: Str) {
-  period = if @period <= 2 { "P{@period}" } else { "OT{@period - 2}" }
-  @log.push("{period} {as_clock(@clock)} {action}")
+fn Model.period_name(self, period: Int) -> Text {
+  if period <= 2 { "P{period}" } else { "OT{period - 2}" }
+}
+
+fn Model.stamp(self) -> Text { "{@period_name(@period)} {as_clock(@clock)}" }
+
+// Notes an event that has just happened. The record spells out what the scorer may leave out.
+fn Model.write(edit self, typed: Str, left_out: Str = "") {
+  @log.push("{@stamp()} {typed}")
+  @play_by_play.push("{@stamp()} {@teams[0].goals()}-{@teams[1].goals()} {typed}{left_out}")
 }
 
 // Plays one second, or starts the next period.
@@ -95,6 +111,7 @@ fn Model.tick(edit self) {
     if @period >= 2 and @teams[0].goals() != @teams[1].goals() { return }
     @period += 1
     @clock = if @period <= 2 { 120 } else { 60 }
+    for edit team in @teams { team.goals_by_period.push(0) }
     return
   }
 
@@ -113,9 +130,10 @@ fn Model.tick(edit self) {
 }
 
 fn Model.goal(edit self, side: Int, number: Int) {
-  @write("goal {@teams[side].code} {number}")
   @teams[side].players[number].goals += 1
+  @teams[side].goals_by_period[@period - 1] += 1
   @teams[side].note(0, 1, 0)
+  @write("goal {@teams[side].code} {number}")
   edit other = @teams[1 - side]
   other.note(0, 0, 1)
   for at in 0..other.box.size {
@@ -142,10 +160,12 @@ fn Model.step(edit self, edit rng: random.Rng) {
       @teams[side].on_court.retain(on => on != number)
       plays_short = rng.below(8) == 0
       if not plays_short { @teams[side].on_court.push(other) }
+      @teams[side].changed_at = @stamp()
       @write("sub {code} off {number} on {if plays_short { "none" } else { "{other}" }}")
     }
     5..=8 if not is_on and @teams[side].on_court.size < 4 => {
       @teams[side].on_court.push(number)
+      @teams[side].changed_at = @stamp()
       @write("sub {code} off none on {number}")
     }
     9 | 10 if is_on => {
@@ -155,7 +175,10 @@ fn Model.step(edit self, edit rng: random.Rng) {
         is_full: other == 0,
       })
 
-      @write("penalty {code} {number} {["1:00 full", "1:00"].get(other) else ""}")
+      @write(
+        "penalty {code} {number}{[" 1:00 full", " 1:00"].get(other) else ""}",
+        if other < 2 { "" } else { " 0:30" },
+      )
     }
     11 if is_boxed => {
       @teams[side].box.retain(sentence => sentence.number != number)
@@ -165,9 +188,16 @@ fn Model.step(edit self, edit rng: random.Rng) {
   }
 }
 
+// An unfinished game stops at its last event, since the log doesn't show any time after that.
 fn random_game(edit rng: random.Rng) -> Model {
-  var model = Model.new(edit rng)
-  for _ in 0..rng.below(120) { model.step(edit rng) }
+  var model = Model.new(edit rng), unfinished = copy model
+  for _ in 0..rng.below(120) {
+    model.step(edit rng)
+    if model.log.size > unfinished.log.size { unfinished = model }
+  }
+
+  if rng.below(3) == 0 { return unfinished }
+  model.has_ended = true
   model.write("end")
   model
 }
@@ -178,26 +208,28 @@ fn totals(plays: [Play]) -> Text {
   "{as_clock(plays.sum(play => play.seconds))} {scored} {conceded} {signed(scored - conceded)}"
 }
 
-// The row for these plays, which are all by one lineup.
-fn ModelTeam.row(self, plays: [Play]) -> Text {
-  numbers = plays[0].numbers
-  places = numbers.map(number => "{number} ").join("") + "none ".repeat(4 - numbers.size)
-  "{places}{@points(numbers).to_fixed(1)} {@allowed(numbers).to_fixed(1)} {totals(plays)}"
+fn ModelTeam.lineup_cells(self, numbers: [Int]) -> Text {
+  places = numbers.sorted().map(number => "{number} ").join("") + "none ".repeat(4 - numbers.size)
+  "{places}{@points(numbers).to_fixed(1)} {@allowed(numbers).to_fixed(1)}"
+}
+
+fn ModelTeam.flag(self, numbers: [Int]) -> Str {
+  if @is_illegal(numbers) { " OVER" } else { "" }
 }
 
 fn ModelTeam.lineup_rows(self) -> List<Text> {
-  rows = @plays.group_by(play => copy play.numbers).map((numbers, plays) => {
-    @row(plays) + if @is_illegal(numbers) { " OVER" } else { "" }
-  })
-
-  rows + ["Total {totals(@plays)}"]
+  @plays
+    .group_by(play => copy play.numbers)
+    .values()
+    .sorted_by(plays => -plays.sum(play => play.seconds))
+    .map(plays => "{@lineup_cells(plays[0].numbers)} {totals(plays)}{@flag(plays[0].numbers)}")
 }
 
 fn ModelTeam.breach_rows(self) -> List<Text> {
   @plays
     .chunks_by(play => copy play.numbers)
     .filter(plays => @is_illegal(plays[0].numbers))
-    .map(plays => "{@code} {@row(plays)}")
+    .map(plays => "{@code} {plays[0].since} {@lineup_cells(plays[0].numbers)} {totals(plays)}")
 }
 
 fn ModelTeam.player_row(self, number: Int) -> Text {
@@ -210,33 +242,72 @@ fn ModelTeam.player_row(self, number: Int) -> Text {
     + "{player.goals} {signed(plays.sum(play => play.scored - play.conceded))}"
 }
 
-// The lines of a section of the record, after its first `skip`, with single spaces.
-fn rows_of(text: Str, title: Str, skip: Int) -> List<Text> {
-  section = text.split_text("\n\n").first_where(part => part.starts_with("== {title}"))
-    else panic("no section {title}")
-  rows = section.lines().map(row => row.words().list().join(" "))
-  copy rows[min(skip, rows.size)..]
+fn Model.summary(self) -> List<Text> {
+  status = if not @has_ended {
+    "Unfinished at {@stamp()}"
+  } else if @period >= 2 and @clock == 0 {
+    "Final"
+  } else {
+    "Ended early at {@stamp()}"
+  }
+
+  var rows: List<Text> = [
+    "A {@teams[0].goals()}, B {@teams[1].goals()}",
+    "{status}, {as_clock(@teams[0].plays.sum(play => play.seconds))} played",
+    "",
+    "Team " + List.filled_by(@period, at => @period_name(at + 1)).join(" "),
+  ]
+  rows + @teams.map(team => "{team.code} {team.goals_by_period.map(n => "{n}").join(" ")}")
+}
+
+fn Model.limit_check(self) -> List<Text> {
+  title = "== Limit: 8.0 plus allowances, capped at 9.5 =="
+  breaches = @teams.flat_map(team => team.breach_rows())
+  if breaches.is_empty() {
+    return [title, "Every lineup that played was within its limit."]
+  }
+
+  var rows: List<Text> = [
+    title,
+    "These lineups played OVER the limit:",
+    "Team From Lineup Points Allowed Time For Against +/-",
+  ]
+  rows + breaches
+}
+
+// Every line of the record, with single spaces.
+fn Model.record(self) -> List<Text> {
+  var rows = @summary() + [""] + @limit_check()
+  if not @has_ended {
+    rows += ["", "== On court now ==", "Team Lineup Points Allowed"]
+    for team in @teams {
+      rows.push("{team.code} {team.lineup_cells(team.on_court)}{team.flag(team.on_court)}")
+    }
+  }
+
+  for team in @teams {
+    rows += ["", "== {team.code}: lineups ==", "Lineup Points Allowed Time For Against +/-"]
+    rows += team.lineup_rows() + ["Total {totals(team.plays)}"]
+    rows += ["", "== {team.code}: players ==", "No. Name Class Allowance Time In box Goals +/-"]
+    rows += List.filled_by(team.players.size, number => team.player_row(number))
+  }
+
+  if @play_by_play.is_empty() { rows } else { rows + ["", "== Play by play =="] + @play_by_play }
+}
+
+fn Model.is_over_limit(self) -> Bool {
+  @teams.any(team => {
+    team.plays.any(play => team.is_illegal(play.numbers))
+      or (not @has_ended and team.is_illegal(team.on_court))
+  })
 }
 
 test "the record agrees with a game that's played second by second" (seed: u64) {
   var rng = random.new(seed)
   model = random_game(edit rng)
   result = record.of(model.log.join("\n"))
-  for team in model.teams {
-    expect rows_of(result.text, "{team.code}: lineups", 2).sorted() == team.lineup_rows().sorted()
-    expect rows_of(result.text, "{team.code}: players", 2)
-      == List.filled_by(6, number => team.player_row(number))
-  }
-
-  // When each breach began is left to the examples in game.tests.
-  breaches = model.teams.flat_map(team => team.breach_rows())
-  reported = rows_of(result.text, "Limit", 3).map(row => {
-    words = row.words().list()
-    "{words[0]} {words[3..].join(" ")}"
-  })
-
-  expect reported == breaches
-  expect result.is_over_limit == not breaches.is_empty()
+  expect result.text.lines().map(row => row.words().list().join(" ")) == model.record()
+  expect result.is_over_limit == model.is_over_limit()
 }
 
 // Types the log with wrong, extra and missing lines, and corrects each of them sooner or later.

@@ -3,7 +3,22 @@
 import random
 import ./record
 
-data ModelPlayer { class: F64, is_female: Bool, is_veteran: Bool, in_box: Int = 0, goals: Int = 0 }
+const squad_size = 7
+
+data ModelAllowance { tag: Text, amount: F64, lowest: F64, highest: F64 }
+
+// These are README.md's defaults.
+data ModelHeader {
+  periods: Int = 4,
+  period_length: Int = 480,
+  overtime_length: Int = 180,
+  penalty_length: Int = 30,
+  limit: F64,
+  cap: F64? = none,
+  allowances: List<ModelAllowance> = [],
+}
+
+data ModelPlayer { class: F64, allowance: F64, in_box: Int = 0, goals: Int = 0 }
 data Sentence { number: Int, left: Int, is_full: Bool }
 
 // One second of play or one goal, who was on court for it, and when they last changed.
@@ -11,20 +26,23 @@ data Play { numbers: List<Int>, since: Text, seconds: Int, scored: Int, conceded
 
 data ModelTeam {
   code: Text,
+  header: ModelHeader,
   players: List<ModelPlayer>,  // by number
-  on_court: List<Int> = [0, 1, 2, 3],
-  changed_at: Text = "P1 2:00",
+  on_court: List<Int>,
+  changed_at: Text,
   box: List<Sentence> = [],
   plays: List<Play> = [],
   goals_by_period: List<Int> = [0],
 }
 
 data Model {
+  header: ModelHeader,
   teams: List<ModelTeam>,
   period: Int = 1,
-  clock: Int = 120,
+  clock: Int,
   has_ended: Bool = false,
-  log: List<Text>,
+  setup: List<Text>,  // the header, player and start lines
+  events: List<Text> = [],
   play_by_play: List<Text> = [],
 }
 
@@ -37,17 +55,8 @@ fn signed(n: Int) -> Text {
 fn ModelTeam.points(self, numbers: [Int]) -> F64 { numbers.sum(number => @players[number].class) }
 
 fn ModelTeam.allowed(self, numbers: [Int]) -> F64 {
-  var allowed = 8.0
-  for number in numbers {
-    player = @players[number]
-    if player.is_female {
-      allowed += if player.class < 2.0 { 0.5 } else { 1.0 }
-    }
-
-    if player.is_veteran { allowed += 0.5 }
-  }
-
-  if allowed > 9.5 { 9.5 } else { allowed }
+  allowed = @header.limit + numbers.sum(number => @players[number].allowance)
+  if @header.cap is some(cap) and allowed > cap { cap } else { allowed }
 }
 
 fn ModelTeam.is_illegal(self, numbers: [Int]) -> Bool { @points(numbers) > @allowed(numbers) }
@@ -62,55 +71,136 @@ fn ModelTeam.note(edit self, seconds: Int, scored: Int, conceded: Int) {
   @plays.push(Play { numbers: @on_court.sorted(), since: @changed_at, seconds, scored, conceded })
 }
 
-fn Model.new(edit rng: random.Rng) -> Model {
-  var teams = List<ModelTeam>()
-  var log: List<Text> = [
-    "periods 2 2:00",
-    "overtime 1:00",
-    "limit 8",
-    "cap 9.5",
-    "allowance female 0.5 for 0.5-1.5",
-    "allowance female 1 for 2-3.5",
-    "allowance veteran 0.5",
-  ]
-  for code in ["A", "B"] {
-    var players = List<ModelPlayer>()
-    log.push("team {code}")
-    log.push("start {code} 3 1 0 2")
-    for number in 0..6 {
-      class = F64(1 + rng.below(7)) / 2.0
-      player = ModelPlayer { class, is_female: rng.below(4) == 0, is_veteran: rng.below(4) == 0 }
-      female = if player.is_female { "+female" } else { "" }
-      log.push(
-        "player {code} {number} {class} {female} {if player.is_veteran { "+veteran" } else { "" }}"
-      )
-      players.push(player)
-    }
+fn halves(edit rng: random.Rng, lowest: Int, highest: Int) -> F64 {
+  F64(lowest + rng.below(highest - lowest + 1)) / 2.0
+}
 
-    teams.push(ModelTeam { code, players })
+// Any line but the limit may be left out.
+fn ModelHeader.random(edit rng: random.Rng, edit setup: List<Text>) -> ModelHeader {
+  var header = ModelHeader { limit: halves(edit rng, 12, 20) }
+  setup.push("limit {header.limit}")
+  if rng.below(8) > 0 {
+    header.periods = 1 + rng.below(4)
+    header.period_length = 1 + rng.below(120)
+    setup.push("periods {header.periods} {as_clock(header.period_length)}")
   }
 
-  Model { teams, log }
+  if rng.below(4) > 0 {
+    header.overtime_length = 1 + rng.below(60)
+    setup.push("overtime {as_clock(header.overtime_length)}")
+  }
+
+  if rng.below(2) == 0 {
+    header.penalty_length = 1 + rng.below(60)
+    setup.push("penalty {as_clock(header.penalty_length)}")
+  }
+
+  if rng.below(2) == 0 {
+    cap = header.limit + halves(edit rng, 0, 3)
+    header.cap = cap
+    setup.push("cap {cap}")
+  }
+
+  for tag in ["female", "junior", "veteran"] {
+    // A tag has no allowance, or one for every class, or one on each side of a gap.
+    split = halves(edit rng, 1, 5)
+    ranges: List<(F64, F64)> = match rng.below(3) {
+      0 => []
+      1 => [(0.0, 99.5)]
+      else => [(0.5, split), (split + halves(edit rng, 1, 2), 3.5)]
+    }
+
+    for (lowest, highest) in ranges {
+      amount = halves(edit rng, 0, 2)
+      header.allowances.push(ModelAllowance { tag, amount, lowest, highest })
+      classes = if lowest == highest { "{lowest}" } else { "{lowest}-{highest}" }
+      setup.push("allowance {tag} {amount}{if ranges.size == 1 { "" } else { " for {classes}" }}")
+    }
+  }
+
+  header
+}
+
+fn ModelHeader.allowance(self, class: F64, tag: Str) -> F64 {
+  for allowance in @allowances {
+    if allowance.tag == tag and allowance.lowest <= class <= allowance.highest {
+      return allowance.amount
+    }
+  }
+
+  0.0
+}
+
+// Types each empty place as "none", anywhere among the numbers.
+fn as_places(numbers: [Int], count: Int, edit rng: random.Rng) -> Text {
+  var words = numbers.map(number => "{number}")
+  words.grow_to(count, "none")
+  rng.shuffle(edit words)
+  words.join(" ")
+}
+
+fn some_of<T: Copy>(items: [T], most: Int, edit rng: random.Rng) -> List<T> {
+  var chosen = copy items
+  rng.shuffle(edit chosen)
+  chosen.truncate(most)
+  chosen
+}
+
+fn Model.new(edit rng: random.Rng) -> Model {
+  var teams = List<ModelTeam>(), setup = List<Text>()
+  header = ModelHeader.random(edit rng, edit setup)
+  for code in ["A", "B"] {
+    var players = List<ModelPlayer>()
+    for number in 0..squad_size {
+      class = halves(edit rng, 1, 7)
+      tags = some_of(header.allowances, rng.below(3), edit rng).map(known => copy known.tag)
+      allowance = Set.of(tags).keys().sum(tag => header.allowance(class, tag))
+      setup.push("player {code} {number} {class}{tags.map(tag => " +{tag}").join("")}")
+      players.push(ModelPlayer { class, allowance })
+    }
+
+    squad = List.filled_by(squad_size, number => Int(number))
+    on_court = some_of(squad, if rng.below(8) == 0 { 3 } else { 4 }, edit rng)
+    setup.push("start {code} {as_places(on_court, 4, edit rng)}")
+    changed_at = "P1 {as_clock(header.period_length)}"
+    teams.push(ModelTeam { code, header, players, on_court, changed_at })
+  }
+
+  Model { header, teams, clock: header.period_length, setup }
+}
+
+// Only the order of the teams and of the events matters, so the other lines go anywhere.
+fn Model.log(self, edit rng: random.Rng) -> List<Text> {
+  var log: List<Text> = ["team A", "team B"]
+  log.extend(@events)
+  for line in @setup { log.insert(rng.below(log.size + 1), line) }
+  log
 }
 
 fn Model.period_name(self, period: Int) -> Text {
-  if period <= 2 { "P{period}" } else { "OT{period - 2}" }
+  if period <= @header.periods { "P{period}" } else { "OT{period - @header.periods}" }
 }
 
 fn Model.stamp(self) -> Text { "{@period_name(@period)} {as_clock(@clock)}" }
 
 // Notes an event that has just happened. The record spells out what the scorer may leave out.
 fn Model.write(edit self, typed: Str, left_out: Str = "") {
-  @log.push("{@stamp()} {typed}")
+  @events.push("{@stamp()} {typed}")
   @play_by_play.push("{@stamp()} {@teams[0].goals()}-{@teams[1].goals()} {typed}{left_out}")
 }
 
 // Plays one second, or starts the next period.
 fn Model.tick(edit self) {
   if @clock == 0 {
-    if @period >= 2 and @teams[0].goals() != @teams[1].goals() { return }
+    if @period >= @header.periods and @teams[0].goals() != @teams[1].goals() { return }
+    if @period == @header.periods + 99 { return }
     @period += 1
-    @clock = if @period <= 2 { 120 } else { 60 }
+    @clock = if @period <= @header.periods {
+      @header.period_length
+    } else {
+      @header.overtime_length
+    }
+
     for edit team in @teams { team.goals_by_period.push(0) }
     return
   }
@@ -148,8 +238,8 @@ fn Model.goal(edit self, side: Int, number: Int) {
 fn Model.step(edit self, edit rng: random.Rng) {
   side = rng.below(2)
   code = copy @teams[side].code
-  number = rng.below(6)
-  other = rng.below(6)
+  number = rng.below(squad_size)
+  other = rng.below(squad_size)
   is_on = @teams[side].on_court.has(number)
   is_boxed = @teams[side].is_boxed(number)
   match rng.below(12) {
@@ -171,13 +261,13 @@ fn Model.step(edit self, edit rng: random.Rng) {
     9 | 10 if is_on => {
       @teams[side].box.push(Sentence {
         number,
-        left: if other < 2 { 60 } else { 30 },
+        left: if other < 2 { 60 } else { @header.penalty_length },
         is_full: other == 0,
       })
 
       @write(
         "penalty {code} {number}{[" 1:00 full", " 1:00"].get(other) else ""}",
-        if other < 2 { "" } else { " 0:30" },
+        if other < 2 { "" } else { " {as_clock(@header.penalty_length)}" },
       )
     }
     11 if is_boxed => {
@@ -193,7 +283,7 @@ fn random_game(edit rng: random.Rng) -> Model {
   var model = Model.new(edit rng), unfinished = copy model
   for _ in 0..rng.below(120) {
     model.step(edit rng)
-    if model.log.size > unfinished.log.size { unfinished = model }
+    if model.events.size > unfinished.events.size { unfinished = model }
   }
 
   if rng.below(3) == 0 { return unfinished }
@@ -235,7 +325,7 @@ fn ModelTeam.breach_rows(self) -> List<Text> {
 fn ModelTeam.player_row(self, number: Int) -> Text {
   player = @players[number]
   plays = @plays.filter(play => play.numbers.has(number))
-  extra = @allowed([number]) - 8.0
+  extra = player.allowance
   "{number} {player.class.to_fixed(1)} {if extra > 0.0 { extra.to_fixed(1) + " " } else { "" }}"
     + "{as_clock(plays.sum(play => play.seconds))} "
     + "{if player.in_box > 0 { as_clock(player.in_box) + " " } else { "" }}"
@@ -245,7 +335,7 @@ fn ModelTeam.player_row(self, number: Int) -> Text {
 fn Model.summary(self) -> List<Text> {
   status = if not @has_ended {
     "Unfinished at {@stamp()}"
-  } else if @period >= 2 and @clock == 0 {
+  } else if @period >= @header.periods and @clock == 0 {
     "Final"
   } else {
     "Ended early at {@stamp()}"
@@ -261,7 +351,9 @@ fn Model.summary(self) -> List<Text> {
 }
 
 fn Model.limit_check(self) -> List<Text> {
-  title = "== Limit: 8.0 plus allowances, capped at 9.5 =="
+  allowances = if @header.allowances.is_empty() { "" } else { " plus allowances" }
+  cap = if @header.cap is some(most) { ", capped at {most.to_fixed(1)}" } else { "" }
+  title = "== Limit: {@header.limit.to_fixed(1)}{allowances}{cap} =="
   breaches = @teams.flat_map(team => team.breach_rows())
   if breaches.is_empty() {
     return [title, "Every lineup that played was within its limit."]
@@ -305,7 +397,7 @@ fn Model.is_over_limit(self) -> Bool {
 test "the record agrees with a game that's played second by second" (seed: u64) {
   var rng = random.new(seed)
   model = random_game(edit rng)
-  result = record.of(model.log.join("\n"))
+  result = record.of(model.log(edit rng).join("\n"))
   expect result.text.lines().map(row => row.words().list().join(" ")) == model.record()
   expect result.is_over_limit == model.is_over_limit()
 }
@@ -343,7 +435,7 @@ fn typed_badly(log: [Text], edit rng: random.Rng) -> List<Text> {
 
 test "a corrected log gives the same record as one that was typed right" (seed: u64) {
   var rng = random.new(seed)
-  log = random_game(edit rng).log
+  log = random_game(edit rng).log(edit rng)
   clean = record.of(log.join("\n"))
   corrected = record.of(typed_badly(log, edit rng).join("\n"))
   expect corrected.text.cut_text("\n== Corrections").0 == clean.text

@@ -219,11 +219,11 @@ fn Model.tick(edit self) {
   }
 }
 
-fn Model.goal(edit self, side: Int, number: Int) {
-  @teams[side].players[number].goals += 1
+fn Model.goal(edit self, side: Int, scorer: Int?) {
+  if scorer is some(number) { @teams[side].players[number].goals += 1 }
   @teams[side].goals_by_period[@period - 1] += 1
   @teams[side].note(0, 1, 0)
-  @write("goal {@teams[side].code} {number}")
+  @write("goal {@teams[side].code}{if scorer is some(number) { " {number}" } else { "" }}")
   edit other = @teams[1 - side]
   other.note(0, 0, 1)
   for at in 0..other.box.size {
@@ -232,6 +232,27 @@ fn Model.goal(edit self, side: Int, number: Int) {
       break
     }
   }
+}
+
+fn ModelTeam.bench(self) -> List<Int> {
+  List.filled_by(squad_size, number => Int(number)).filter(number => not @on_court.has(number))
+}
+
+// Changes up to four places in one line. Any of them may be empty, before or after.
+fn Model.substitute(edit self, side: Int, edit rng: random.Rng) {
+  stamp = @stamp()
+  edit team = @teams[side]
+  var free: List<Int?> = team.on_court.filter(on => not team.is_boxed(on)).map(on => some(on))
+  free.grow_by(4 - team.on_court.size, none)
+  places = some_of(free, if rng.below(2) == 0 { 1 } else { 2 + rng.below(3) }, edit rng)
+  if places.is_empty() { return }
+
+  off = places.filter_map(place => place)
+  on = some_of(team.bench(), places.size - if rng.below(8) == 0 { 1 } else { 0 }, edit rng)
+  team.on_court = team.on_court.filter(number => not off.has(number)) + on
+  team.changed_at = stamp
+  leaving = as_places(off, places.size, edit rng)
+  @write("sub {team.code} off {leaving} on {as_places(on, places.size, edit rng)}")
 }
 
 // Makes one random move, if it's possible.
@@ -246,18 +267,8 @@ fn Model.step(edit self, edit rng: random.Rng) {
     0 => @tick()
     1 | 2 => for _ in 0..rng.below(40) { @tick() }
     3 | 4 if is_on and not is_boxed => @goal(side, number)
-    5..=8 if is_on and not is_boxed and not @teams[side].on_court.has(other) => {
-      @teams[side].on_court.retain(on => on != number)
-      plays_short = rng.below(8) == 0
-      if not plays_short { @teams[side].on_court.push(other) }
-      @teams[side].changed_at = @stamp()
-      @write("sub {code} off {number} on {if plays_short { "none" } else { "{other}" }}")
-    }
-    5..=8 if not is_on and @teams[side].on_court.size < 4 => {
-      @teams[side].on_court.push(number)
-      @teams[side].changed_at = @stamp()
-      @write("sub {code} off none on {number}")
-    }
+    3 => @goal(side, none)
+    5..=8 => @substitute(side, edit rng)
     9 | 10 if is_on => {
       @teams[side].box.push(Sentence {
         number,

@@ -1,6 +1,7 @@
 // Plays random games a second at a time, as README.md describes them, and compares the record.
 // The model shares no code with the program, and counts points as floats.
 import random
+import ./helpers { mistakes_of }
 import ./record
 
 const squad_size = 7
@@ -411,6 +412,69 @@ test "the record agrees with a game that's played second by second" (seed: u64) 
   result = record.of(model.log(edit rng).join("\n"))
   expect result.text.lines().map(row => row.words().list().join(" ")) == model.record()
   expect result.is_over_limit == model.is_over_limit()
+}
+
+// Any action at all by this team, and whether it could happen now.
+fn ModelTeam.any_action(self, edit rng: random.Rng) -> (Text, Bool) {
+  number = rng.below(squad_size)
+  match rng.below(6) {
+    0 => ("goal {@code} {number}", @on_court.has(number) and not @is_boxed(number))
+    1 => ("penalty {@code} {number}", @on_court.has(number))
+    2 => ("release {@code} {number}", @is_boxed(number))
+    else => {
+      count = 1 + rng.below(3)
+      off = mostly_from(@on_court, count, edit rng)
+      on = mostly_from(@bench(), count, edit rng)
+      is_possible = off.all(player => @on_court.has(player) and not @is_boxed(player))
+        and on.all(player => not @on_court.has(player))
+        and Set.of(off + on).size == off.size + on.size
+        and count - off.size <= 4 - @on_court.size
+      leaving = as_places(off, count, edit rng)
+      ("sub {@code} off {leaving} on {as_places(on, count, edit rng)}", is_possible)
+    }
+  }
+}
+
+// Up to `count` numbers, which may repeat.
+fn mostly_from(likely: [Int], count: Int, edit rng: random.Rng) -> List<Int> {
+  var numbers = List<Int>()
+  for _ in 0..count {
+    match rng.below(8) {
+      0 => {}
+      1 => numbers.push(rng.below(squad_size))
+      else => if rng.choice(likely) is some(number) { numbers.push(number) }
+    }
+  }
+
+  numbers
+}
+
+// Any event at all, and whether it could follow this game's last one.
+fn any_event(take model: Model, edit rng: random.Rng) -> (Text, Bool) {
+  is_tied = model.teams[0].goals() == model.teams[1].goals()
+  next_overtime = model.period_name(max(model.period, model.header.periods) + 1)
+  match rng.below(8) {
+    0 if model.period > 1 => ("{model.period_name(model.period - 1)} 0:00 end", false)
+    1 => ("{model.period_name(model.period)} {as_clock(model.clock + 1)} end", false)
+    2 => ("{next_overtime} 0:00 end", is_tied and not model.has_ended)
+    else => {
+      for _ in 0..rng.below(3) * rng.below(30) { model.tick() }
+      (action, is_possible) = model.teams[rng.below(2)].any_action(edit rng)
+      ("{model.stamp()} {action}", is_possible and not model.has_ended)
+    }
+  }
+}
+
+test "an event is refused at its line if it couldn't have happened, and only then" (seed: u64) {
+  var rng = random.new(seed)
+  model = random_game(edit rng)
+  log = model.log(edit rng)
+  for _ in 0..20 {
+    (event, is_possible) = any_event(model, edit rng)
+    refusal = mistakes_of(() => record.of((log + [event]).join("\n")))
+    blamed = refusal.lines().map(mistake => copy mistake.cut(':').0)
+    expect (event, blamed) == (event, [if is_possible { "no mistakes" } else { "{log.size + 1}" }])
+  }
 }
 
 // Types the log with wrong, extra and missing lines, and corrects each of them sooner or later.

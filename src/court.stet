@@ -5,6 +5,7 @@ import ./header { Limit }
 import ./lines { Problem }
 import ./lineup { Lineup, Player }
 import ./penalty_box { Penalty, PenaltyBox }
+import ./substitution_rules as rules
 
 pub data Tally { seconds: Int = 0, scored: Int = 0, conceded: Int = 0 }
 
@@ -58,14 +59,40 @@ pub fn Court.new(take starters: Lineup, tip_off: Stamp) -> Court {
 }
 
 pub fn Court.substitute(edit self, change: Substitution, stamp: Stamp) {
-  claim @spells == old @spells and @total == old @total
+  claim @spells == old @spells and @total == old @total and identical(@box, old @box)
+  claim succeeds == rules.can_substitute(old @lineup.players, @box.pending, change)
+  claim if succeeds {
+    @lineup.players == rules.substituted(old @lineup.players, change) and @changed_at == stamp
+  }
+
+  // Those who came on are on court, and so are those who didn't go off. Nobody else is.
+  claim if succeeds {
+    every player: Player {
+      @lineup.players.has(player)
+        == (change.on.has(player)
+          or ((old @lineup.players).has(player) and not rules.names(change.off, player.number)))
+    }
+  }
 
   var next = copy @lineup
-  for place in change.off {
+  for at, place in change.off {
+    invariant next.players == rules.without(@lineup.players, change.off[..at])
+    invariant next.players.size
+      == @lineup.players.size - at + change.off[..at].count(done => done is none)
+    invariant rules.can_go_off(@lineup.players, change.off[..at])
+
     if place is some(player) { next.remove(player.number) }
   }
 
-  for place in change.on {
+  spec staying = next.players
+  for at, place in change.on {
+    invariant next.players == rules.joined_by(staying, change.on[..at])
+    invariant next.players.size <= staying.size + at
+    invariant rules.can_come_on(@lineup.players, change.on[..at])
+    invariant every player: Player {
+      next.players.has(player) == (staying.has(player) or change.on[..at].has(player))
+    }
+
     if place is some(player) {
       if @lineup.has(player.number) { fail lineup.already_on_court(player.number) }
       next.add(player)

@@ -15,8 +15,8 @@ pub type Action =
   | release(side: Side, player: Player)
   | end
 
-// The two lists are equally long, and none is an empty place.
-pub data Substitution { off: List<Player?>, on: List<Player?> }
+// In both lists, none is an empty place.
+pub data Substitution { off: List<Player?>, on: List<Player?> } where off.size == on.size
 
 // Whether the line begins with something like a period, even one that this game doesn't have.
 pub fn is_event(line: Line) -> Bool {

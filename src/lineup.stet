@@ -19,7 +19,23 @@ pub fn Lineup.empty() -> Lineup { Lineup {} }
 
 pub fn Lineup.has(self, number: Int) -> Bool { @players.any(player => player.number == number) }
 
+pub spec fn has_number(players: [Player], number: Int) -> Bool {
+  any player in players { player.number == number }
+}
+
+// These players and one more, in order of number.
+pub spec fn with_player(players: [Player], player: Player) -> [Player] {
+  players.filter(other => other.number < player.number)
+    + [player]
+    + players.filter(other => other.number > player.number)
+}
+
 pub fn Lineup.add(edit self, player: Player) {
+  claim fails == (has_number(old @players, player.number) or (old @players).size == 4)
+  claim if succeeds {
+    @players == with_player(old @players, player) and @players.size == (old @players).size + 1
+  }
+
   if @has(player.number) { fail already_on_court(player.number) }
   if @players.size == places {
     fail Problem { message: "there's no empty place on court for {player.number}" }
@@ -30,6 +46,12 @@ pub fn Lineup.add(edit self, player: Player) {
 }
 
 pub fn Lineup.remove(edit self, number: Int) {
+  claim succeeds == has_number(old @players, number)
+  claim if succeeds {
+    @players == (old @players).filter(player => player.number != number)
+      and @players.size == (old @players).size - 1
+  }
+
   at = @players.find_where(player => player.number == number) else fail not_on_court(number)
   _ = @players.remove(at)
 }

@@ -11,6 +11,10 @@ pub type PenaltyBox {
   served: Map<Int, Int> = Map(),
 }
 
+pub spec fn is_in_box(pending: [Penalty], number: Int) -> Bool {
+  any penalty in pending { penalty.number == number }
+}
+
 pub fn PenaltyBox.empty() -> PenaltyBox { PenaltyBox {} }
 
 pub fn PenaltyBox.holds(self, number: Int) -> Bool {

@@ -3,8 +3,8 @@ import ./clock { Stamp }
 import ./events { Substitution }
 import ./header { Limit }
 import ./lines { Problem }
-import ./lineup { Lineup, Player }
-import ./penalty_box { Penalty, PenaltyBox }
+import ./lineup { Lineup, Player, has_number }
+import ./penalty_box { Penalty, PenaltyBox, is_in_box }
 import ./substitution_rules as rules
 
 pub data Tally { seconds: Int = 0, scored: Int = 0, conceded: Int = 0 }
@@ -115,11 +115,22 @@ pub fn Court.substitute(edit self, change: Substitution, stamp: Stamp) {
 }
 
 pub fn Court.penalize(edit self, penalty: Penalty) {
+  // Any player on court can be sent to the box, and stays in the lineup.
+  claim succeeds == has_number(@lineup.players, penalty.number)
+  claim if succeeds { @box.pending == old @box.pending + [penalty] }
+  claim identical(self, Court { ..old self, box: @box })
+
   if not @lineup.has(penalty.number) { fail lineup.not_on_court(penalty.number) }
   @box.add(penalty)
 }
 
-pub fn Court.release(edit self, player: Player) { @box.release(player.number) }
+pub fn Court.release(edit self, player: Player) {
+  claim succeeds == is_in_box(old @box.pending, player.number)
+  claim @box.pending == (old @box.pending).filter(penalty => penalty.number != player.number)
+  claim identical(self, Court { ..old self, box: @box })
+
+  @box.release(player.number)
+}
 
 pub fn Court.run_clock(edit self, seconds: Int) {
   require seconds > 0

@@ -1,10 +1,11 @@
 // One team's part of the game: who is on court now, and what each of its lineups has played.
 import ./clock { Stamp }
+import ./court_rules { Stretch, TeamState, after_clock, credited }
 import ./events { Substitution }
 import ./header { Limit }
 import ./lines { Problem }
 import ./lineup { Lineup, Player, has_number }
-import ./penalty_box { Penalty, PenaltyBox, is_in_box }
+import ./penalty_box { Penalty, PenaltyBox, after_goal, is_in_box }
 import ./substitution_rules as rules
 
 pub data Tally { seconds: Int = 0, scored: Int = 0, conceded: Int = 0 }
@@ -27,6 +28,16 @@ spec fn is_play(tally: Tally) -> Bool {
 
 // An unbroken stretch of play by one lineup.
 pub data Spell { lineup: Lineup, since: Stamp, tally: Tally }
+
+pub spec fn Spell.stretch(self) -> Stretch {
+  Stretch {
+    players: @lineup.players,
+    since: @since,
+    seconds: @tally.seconds,
+    scored: @tally.scored,
+    conceded: @tally.conceded,
+  }
+}
 
 // The tally is these spells added up.
 pub spec fn adds_up(spells: [Spell], tally: Tally) -> Bool {
@@ -53,6 +64,15 @@ pub type Court {
 
   // Every spell saw some play.
   claim every spell in @spells { is_play(spell.tally) }
+
+pub spec fn Court.state(self) -> TeamState {
+  TeamState {
+    players: @lineup.players,
+    changed_at: @changed_at,
+    box: @box.pending,
+    played: @spells.map(spell => spell.stretch()),
+  }
+}
 
 pub fn Court.new(take starters: Lineup, tip_off: Stamp) -> Court {
   Court { lineup: starters, changed_at: tip_off }
@@ -134,12 +154,21 @@ pub fn Court.release(edit self, player: Player) {
 
 pub fn Court.run_clock(edit self, seconds: Int) {
   require seconds > 0
+  claim @state() == after_clock((old self).state(), seconds)
 
   @box.run_clock(seconds)
   @credit(Tally { seconds })
 }
 
 pub fn Court.score(edit self, scorer: Player?) {
+  spec was = (old self).state()
+  claim fails
+    == (scorer is some(player)
+      and (is_in_box(was.box, player.number) or not has_number(was.players, player.number)))
+  claim if succeeds {
+    @state() == TeamState { ..was, played: credited(was, 0, 1, 0) }
+  }
+
   if scorer is some(player) {
     if not @lineup.has(player.number) { fail lineup.not_on_court(player.number) }
     if @box.holds(player.number) {
@@ -151,12 +180,16 @@ pub fn Court.score(edit self, scorer: Player?) {
 }
 
 pub fn Court.concede(edit self) {
+  spec was = (old self).state()
+  claim @state() == TeamState { ..was, box: after_goal(was.box), played: credited(was, 0, 0, 1) }
+
   @box.concede()
   @credit(Tally { conceded: 1 })
 }
 
 fn Court.credit(edit self, play: Tally) {
   proved require is_play(play)
+  claim @state().played == credited((old self).state(), play.seconds, play.scored, play.conceded)
 
   // The play goes to the lineup on court, and no earlier spell is lost or changes hands.
   claim @spells.last() is some(last) and last.lineup == @lineup

@@ -1,6 +1,7 @@
 // Rebuilds the game from its events, and refuses an event that couldn't have happened.
 import ./clock { Stamp, Timing }
 import ./court { Court }
+import ./court_rules { after_action, after_clock, allows, can_reach }
 import ./events { Event }
 import ./header { Limit }
 import ./lines { Problem }
@@ -81,6 +82,27 @@ fn Game.apply(edit self, event: Event) {
         == old @away.total.scored + (if event.action is :goal(:away, _) { 1 } else { 0 })
   }
 
+  // Each team plays up to the event as it stood, and then the event takes effect.
+  spec seconds = (old @timing).elapsed(event.stamp) - (old @timing).elapsed(old @now)
+  spec home_then = after_clock((old @home).state(), seconds)
+  spec away_then = after_clock((old @away).state(), seconds)
+  claim if succeeds {
+    @home.state() == after_action(home_then, :home, event)
+      and @away.state() == after_action(away_then, :away, event)
+      and @has_ended == (event.action is :end)
+  }
+
+  claim succeeds
+    == (not old @has_ended
+      and can_reach(
+        @timing,
+        old @now,
+        event.stamp,
+        old @home.total.scored == old @away.total.scored,
+      )
+      and allows(home_then, :home, event.action)
+      and allows(away_then, :away, event.action))
+
   // Within a stoppage nothing is played, so no lineup can be judged.
   claim if @timing.elapsed(event.stamp) == old @seconds_played()
       and event.action is not :goal(_, _) {
@@ -117,6 +139,13 @@ fn Game.apply(edit self, event: Event) {
 
 fn Game.run_clock_to(edit self, stamp: Stamp) {
   require stamp.clock <= @timing.length_of(stamp.period)  // This was checked as the line was read.
+  claim succeeds
+    == can_reach(@timing, old @now, stamp, old @home.total.scored == old @away.total.scored)
+  spec seconds_run = (old @timing).elapsed(stamp) - (old @timing).elapsed(old @now)
+  claim if succeeds {
+    @home.state() == after_clock((old @home).state(), seconds_run)
+      and @away.state() == after_clock((old @away).state(), seconds_run)
+  }
 
   if stamp.is_before(@now) {
     fail Problem {

@@ -4,6 +4,7 @@ import ./court { Court }
 import ./court_rules { after_action, after_clock, allows, can_reach }
 import ./events { Event }
 import ./header { Limit }
+import ./history
 import ./lines { Problem }
 import ./lineup
 import ./log { Log }
@@ -22,8 +23,29 @@ pub type Game {
   claim @home.total.seconds == @timing.elapsed(@now) == @away.total.seconds
   claim @home.total.scored == @away.total.conceded and @away.total.scored == @home.total.conceded
 
+// This is the game that the log describes, just before event number `at`.
+pub spec fn Game.follows(self, log: Log, at: Int) -> Bool {
+  @timing == log.header.timing
+    and @now == history.stamp(log, at)
+    and @has_ended == history.has_ended(log, at)
+    and @home.state() == history.team(log, :home, at)
+    and @away.state() == history.team(log, :away, at)
+}
+
 // Stops at the first impossible event, since who is on court isn't known after it.
 pub fn replay(log: Log) -> Game {
+  claim if succeeds { result.follows(log, log.events.size) }
+
+  // A log is refused only for an impossible event, and the one mistake names the first one's line.
+  claim succeeds == history.is_possible_until(log, log.events.size)
+  claim if fails mistakes {
+    mistakes.all.size == 1 and any at, event in log.events {
+      mistakes.all[0].line == event.line
+        and history.is_possible_until(log, at)
+        and not history.is_possible(log, at)
+    }
+  }
+
   // No goal is lost or counted twice, and the game is played up to its last event.
   claim if succeeds {
     result.home.total.scored == log.events.count(event => event.action is :goal(:home, _))
@@ -44,7 +66,9 @@ pub fn replay(log: Log) -> Game {
   }
 
   for at, event in log.events {
-    invariant game.timing == timing and (at == 0 or game.now == log.events[at - 1].stamp)
+    invariant game.follows(log, at) and history.is_possible_until(log, at)
+    invariant game.away.total.scored
+      == log.events[..at].count(done => done.action is :goal(:away, _))
     invariant game.home.total.scored
       == log.events[..at].count(done => done.action is :goal(:home, _))
 

@@ -86,11 +86,13 @@ pub fn Game.seconds_played(self) -> Int { @timing.elapsed(@now) }
 
 // Whether a lineup played over the limit, or would if the game went on as it stands.
 pub fn Game.is_over_limit(self, limit: Limit) -> Bool {
-  claim if @has_ended {
-    result == any spell in @home.spells + @away.spells {
+  claim result
+    == ((any spell in @home.spells + @away.spells {
       lineup.breaks_limit(spell.lineup.players, limit)
-    }
-  }
+    })
+      or (not @has_ended
+        and (lineup.breaks_limit(@home.lineup.players, limit)
+          or lineup.breaks_limit(@away.lineup.players, limit))))
 
   has_played = not (@home.breaches(limit).is_empty() and @away.breaches(limit).is_empty())
   has_played or (not @has_ended and (@home.lineup.is_over(limit) or @away.lineup.is_over(limit)))

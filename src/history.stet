@@ -2,6 +2,7 @@
 // `at` counts the events that are done, so it means "just before event number `at`".
 import ./clock { Stamp }
 import ./court_rules { TeamState, after_action, after_clock, allows, can_reach }
+import ./lineup { Player, breaks_limit }
 import ./log { Log }
 import ./roster { Side }
 
@@ -49,4 +50,54 @@ pub spec fn is_possible(log: Log, at: Int) -> Bool {
 
 pub spec fn is_possible_until(log: Log, end: Int) -> Bool {
   every at in 0..end { is_possible(log, at) }
+}
+
+pub spec fn on_court(log: Log, side: Side, at: Int) -> [Player] { team(log, side, at).players }
+
+// The clock ran up to this event, or it's a goal. Any other event is part of a stoppage.
+pub spec fn is_play(log: Log, at: Int) -> Bool {
+  log.events.get(at) is some(event) and (gap(log, at) > 0 or event.action is :goal(_, _))
+}
+
+pub spec fn has_played(log: Log, side: Side, players: [Player], end: Int) -> Bool {
+  any at in 0..end { is_play(log, at) and on_court(log, side, at) == players }
+}
+
+// A lineup of this team played over the limit, or is over it where an unfinished log stops.
+pub spec fn is_over_limit(log: Log, side: Side) -> Bool {
+  end = log.events.size
+  (any at in 0..end {
+    is_play(log, at) and breaks_limit(on_court(log, side, at), log.header.limit)
+  }) or (not has_ended(log, end) and breaks_limit(on_court(log, side, end), log.header.limit))
+}
+
+// The lineups with a stretch are those that played, and never one that a stoppage passed through.
+pub proof fn stretches_are_what_played(log: Log, side: Side, players: [Player], end: Int) {
+  require 0 <= end <= log.events.size
+  claim has_played(log, side, players, end)
+    == any stretch in team(log, side, end).played { stretch.players == players }
+  decreases end
+
+  if end > 0 { stretches_are_what_played(log, side, players, end - 1) }
+}
+
+// Only a team's own substitution changes who counts toward its limit. A penalty never does.
+pub proof fn only_substitutions_change_lineups(log: Log, side: Side, at: Int) {
+  require 0 <= at < log.events.size
+  claim on_court(log, side, at + 1) == on_court(log, side, at)
+    or (log.events[at].action is :sub(by, _) and by == side)
+}
+
+pub proof fn breaches_are_what_played(log: Log, side: Side, end: Int) {
+  require 0 <= end <= log.events.size
+  claim (any stretch in team(log, side, end).played {
+    breaks_limit(stretch.players, log.header.limit)
+  })
+    == any at in 0..end {
+      is_play(log, at) and breaks_limit(on_court(log, side, at), log.header.limit)
+    }
+
+  decreases end
+
+  if end > 0 { breaches_are_what_played(log, side, end - 1) }
 }

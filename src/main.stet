@@ -35,6 +35,20 @@ fn report_mistakes(mistakes: Mistakes) -> u8 {
 }
 
 fn main() -> u8 {
+  // Once the input is read, all that's printed is its record, and the exit code is its verdict.
+  claim every read_input(_) returned input {
+    if record.of(input) returns made {
+      result == 3
+        or (io.printed() == made.text.bytes and result == if made.is_over_limit { 1 } else { 0 })
+    } else {
+      result == 2 and io.printed() == []
+    }
+  }
+
+  claim read_input called or cli.read<Options> failed _
+  claim if read_input failed _ { result == 2 and io.printed() == [] }
+  claim (result == 3) == (io.with_stdout failed _)
+
   options = cli.read<Options>("scorelog") catch e { return cli.report(e) }
   input = read_input(options.file) catch e { return report(2, "{e}") }
   result = record.of(input) catch mistakes { return report_mistakes(mistakes) }

@@ -6,6 +6,7 @@ import ./court { Court, Tally }
 import ./events { Action }
 import ./game { Game }
 import ./header { Limit }
+import ./history
 import ./lineup { Lineup, Player }
 import ./log { Log }
 import ./roster { Side, Teams }
@@ -15,6 +16,14 @@ import ./points
 pub data Record { text: Text, is_over_limit: Bool }
 
 pub fn of(input: [u8]) -> Record {
+  // There's a record if the log can be read and all of its events could have happened.
+  claim succeeds
+    == (log.read(input) returns read and history.is_possible_until(read, read.events.size))
+  claim if succeeds and log.read(input) returns read {
+    result.is_over_limit
+      == (history.is_over_limit(read, :home) or history.is_over_limit(read, :away))
+  }
+
   typed = log.read(input)
   played = game.replay(typed)
   limit = typed.header.limit
@@ -32,6 +41,8 @@ pub fn of(input: [u8]) -> Record {
 
   if not typed.events.is_empty() { sections.push(play_by_play(typed)) }
   if not typed.corrections.is_empty() { sections.push(correction_list(typed.corrections)) }
+  proof history.breaches_are_what_played(typed, :home, typed.events.size)
+  proof history.breaches_are_what_played(typed, :away, typed.events.size)
   Record { text: sections.join("\n"), is_over_limit: played.is_over_limit(limit) }
 }
 

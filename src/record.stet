@@ -2,12 +2,12 @@
 import printf
 import unicode { Align }
 import ./corrections { Correction }
-import ./court { Court, Tally }
+import ./court { Court, Spell, Tally }
 import ./events { Action }
 import ./game { Game }
-import ./header { Limit }
+import ./header { Header, Limit }
 import ./history
-import ./lineup { Lineup, Player }
+import ./lineup { Lineup, Player, breaks_limit }
 import ./log { Log }
 import ./roster { Side, Teams }
 import ./clock
@@ -24,8 +24,20 @@ pub fn of(input: [u8]) -> Record {
       == (history.is_over_limit(read, :home) or history.is_over_limit(read, :away))
   }
 
+  claim if succeeds and log.read(input) returns read {
+    result.text.contains(limit_check(read, game.replay(read)))
+  }
+
   typed = log.read(input)
   played = game.replay(typed)
+  proof history.breaches_are_what_played(typed, :home, typed.events.size)
+  proof history.breaches_are_what_played(typed, :away, typed.events.size)
+  Record { text: text_of(typed, played), is_over_limit: played.is_over_limit(typed.header.limit) }
+}
+
+fn text_of(typed: Log, played: Game) -> Text {
+  claim result.contains(limit_check(typed, played))
+
   limit = typed.header.limit
   var sections: List<Text> = [
     summary(typed, played),
@@ -34,6 +46,8 @@ pub fn of(input: [u8]) -> Record {
   ]
   if not played.has_ended { sections.push(on_court_now(typed, played)) }
   for side in Side.all {
+    invariant sections.size > 2 and sections[2] == limit_check(typed, played)
+
     name = typed.teams.on(side).name
     sections.push(section("{name}: lineups", lineups(played.court(side), limit)))
     sections.push(section("{name}: players", player_table(typed, side, played.court(side))))
@@ -41,9 +55,13 @@ pub fn of(input: [u8]) -> Record {
 
   if not typed.events.is_empty() { sections.push(play_by_play(typed)) }
   if not typed.corrections.is_empty() { sections.push(correction_list(typed.corrections)) }
-  proof history.breaches_are_what_played(typed, :home, typed.events.size)
-  proof history.breaches_are_what_played(typed, :away, typed.events.size)
-  Record { text: sections.join("\n"), is_over_limit: played.is_over_limit(limit) }
+  proof joined_has_each_part(sections, "\n", 2)
+  sections.join("\n")
+}
+
+proof fn joined_has_each_part(parts: [Text], separator: Str, at: Int) {
+  require 0 <= at < parts.size
+  claim parts.join(separator).contains(parts[at])
 }
 
 // Names come from the log, and may hold characters that a terminal would act on.
@@ -93,25 +111,51 @@ fn score_by_period(typed: Log, played: Game) -> Text {
 }
 
 fn limit_check(typed: Log, played: Game) -> Text {
-  limit = typed.header.limit
-  var rows: List<List<Text>> = [["Team", "From"] + lineup_titles + tally_titles]
-  for side in Side.all {
-    for spell in played.court(side).breaches(limit) {
-      var row: List<Text> = [typed.teams.on(side).code, typed.header.timing.stamp_text(spell.since)]
-      rows.push(row + lineup_cells(spell.lineup, limit) + tally_cells(spell.tally))
-    }
+  // It lists each team's spells over the limit, and gives the all-clear only if there are none.
+  claim if (played.home.spells + played.away.spells).any(
+    spell => breaks_limit(spell.lineup.players, typed.header.limit)
+  ) {
+    result == limit_section(
+      typed.header,
+      breach_table(
+        breach_rows(typed.header, typed.teams.home.code, played.home)
+          + breach_rows(typed.header, typed.teams.away.code, played.away)
+      ),
+    )
+  } else {
+    result == limit_section(typed.header, all_clear)
   }
 
-  allowances = if typed.header.allowances.is_empty() { "" } else { " plus allowances" }
-  cap = if limit.cap is some(most) { ", capped at {points.show(most)}" } else { "" }
-  section(
-    "Limit: {points.show(limit.base)}{allowances}{cap}",
-    if rows.size == 1 {
-      line("Every lineup that played was within its limit.")
-    } else {
-      line("These lineups played OVER the limit:") + columns("LLLRRRRRR", rows)
-    },
-  )
+  rows = breach_rows(typed.header, typed.teams.home.code, played.home)
+    + breach_rows(typed.header, typed.teams.away.code, played.away)
+  limit_section(typed.header, if rows.is_empty() { all_clear } else { breach_table(rows) })
+}
+
+const all_clear = "Every lineup that played was within its limit.\n"
+
+fn limit_section(header: Header, body: Str) -> Text {
+  allowances = if header.allowances.is_empty() { "" } else { " plus allowances" }
+  cap = if header.limit.cap is some(most) { ", capped at {points.show(most)}" } else { "" }
+  section("Limit: {points.show(header.limit.base)}{allowances}{cap}", body)
+}
+
+fn breach_table(rows: [List<Text>]) -> Text {
+  var table: List<List<Text>> = [["Team", "From"] + lineup_titles + tally_titles]
+  table.extend(rows)
+  line("These lineups played OVER the limit:") + columns("LLLRRRRRR", table)
+}
+
+fn breach_rows(header: Header, code: Str, court: Court) -> List<List<Text>> {
+  spec over = court.spells.filter(spell => breaks_limit(spell.lineup.players, header.limit))
+  claim result.size == over.size
+  claim every at, spell in over { result[at] == breach_row(header, code, spell) }
+
+  court.breaches(header.limit).map(spell => breach_row(header, code, spell))
+}
+
+fn breach_row(header: Header, code: Str, spell: Spell) -> List<Text> {
+  var row: List<Text> = [code, header.timing.stamp_text(spell.since)]
+  row + lineup_cells(spell.lineup, header.limit) + tally_cells(spell.tally)
 }
 
 // In an unfinished game, the scorer can check a substitution before play restarts.

@@ -232,6 +232,10 @@ pub fn Court.by_lineup(self) -> Map<Lineup, Tally> {
     adds_up(@spells.filter(spell => spell.lineup == players), tally)
   }
 
+  claim every players: Lineup {
+    result.has(players) == any spell in @spells { spell.lineup == players }
+  }
+
   var tallies = Map<Lineup, Tally>()
   for at, spell in @spells {
     invariant tallies.values().sum(tally => tally.seconds)
@@ -247,9 +251,26 @@ pub fn Court.by_lineup(self) -> Map<Lineup, Tally> {
       )
     }
 
+    invariant every players: Lineup {
+      tallies.has(players) == any done in @spells[..at] { done.lineup == players }
+    }
+
     edit sum = tallies.get_or_insert(spell.lineup, Tally {})
     sum = sum.plus(spell.tally)
   }
 
   tallies
+}
+
+pub proof fn spells_add_up_as_stretches(spells: [Spell], team: Lineup) {
+  spec own = spells.filter(spell => spell.lineup == team)
+  spec played = spells.map(spell => spell.stretch())
+  claim own.sum(spell => spell.tally.seconds)
+    == played.sum(stretch => if stretch.players == team.players { stretch.seconds } else { 0 })
+  claim own.sum(spell => spell.tally.scored)
+    == played.sum(stretch => if stretch.players == team.players { stretch.scored } else { 0 })
+  claim own.sum(spell => spell.tally.conceded)
+    == played.sum(stretch => if stretch.players == team.players { stretch.conceded } else { 0 })
+  claim (any spell in spells { spell.lineup == team })
+    == any stretch in played { stretch.players == team.players }
 }

@@ -6,7 +6,7 @@ import ./events { Event }
 import ./header { Limit }
 import ./history
 import ./lines { Problem }
-import ./lineup
+import ./lineup { Lineup }
 import ./log { Log }
 import ./roster { Side }
 
@@ -34,7 +34,9 @@ pub spec fn Game.follows(self, log: Log, at: Int) -> Bool {
 
 // Stops at the first impossible event, since who is on court isn't known after it.
 pub fn replay(log: Log) -> Game {
-  claim if succeeds { result.follows(log, log.events.size) }
+  claim if succeeds {
+    result.follows(log, log.events.size) and history.runs_forward(log, log.events.size)
+  }
 
   // A log is refused only for an impossible event, and the one mistake names the first one's line.
   claim succeeds == history.is_possible_until(log, log.events.size)
@@ -67,6 +69,7 @@ pub fn replay(log: Log) -> Game {
 
   for at, event in log.events {
     invariant game.follows(log, at) and history.is_possible_until(log, at)
+    invariant history.runs_forward(log, at)
     invariant game.away.total.scored
       == log.events[..at].count(done => done.action is :goal(:away, _))
     invariant game.home.total.scored
@@ -76,6 +79,30 @@ pub fn replay(log: Log) -> Game {
   }
 
   game
+}
+
+// A lineup is listed if it played, with the time and the goals from when it was on court.
+pub proof fn each_lineup_gets_its_own_play(log: Log, side: Side, team: Lineup) {
+  spec end = log.events.size
+  claim if replay(log) returns game and game.court(side).by_lineup() returns tallies {
+    if tallies.get(team) is some(tally) {
+      history.has_played(log, side, team.players, end)
+        and tally.seconds == history.seconds_by(log, side, team.players, end)
+        and tally.scored == history.goals_during(log, side, team.players, side, end)
+        and tally.conceded
+          == history.goals_during(log, side, team.players, history.opponent(side), end)
+    } else {
+      not history.has_played(log, side, team.players, end)
+    }
+  }
+
+  if replay(log) returns game {
+    prove game.court(side).state() == history.team(log, side, end)
+    court.spells_add_up_as_stretches(game.court(side).spells, team)
+  }
+
+  history.stretches_are_what_played(log, side, team.players, end)
+  if history.runs_forward(log, end) { history.stretches_add_up(log, side, team.players, end) }
 }
 
 pub fn Game.court(self, side: Side) -> read Court {

@@ -63,6 +63,28 @@ pub spec fn has_played(log: Log, side: Side, players: [Player], end: Int) -> Boo
   any at in 0..end { is_play(log, at) and on_court(log, side, at) == players }
 }
 
+pub spec fn seconds_by(log: Log, side: Side, players: [Player], end: Int) -> Int {
+  range_list(0, end).sum(at => if on_court(log, side, at) == players { gap(log, at) } else { 0 })
+}
+
+// The goals that `scorer` made while `side` had these players on court.
+pub spec fn goals_during(log: Log, side: Side, players: [Player], scorer: Side, end: Int) -> Int {
+  range_list(0, end).count(
+    at => on_court(log, side, at) == players
+      and log.events.get(at) is some(event)
+      and event.action is :goal(by, _)
+      and by == scorer
+  )
+}
+
+pub spec fn opponent(side: Side) -> Side {
+  if side is :home { :away } else { :home }
+}
+
+pub spec fn runs_forward(log: Log, end: Int) -> Bool {
+  every at in 0..end { gap(log, at) >= 0 }
+}
+
 // A lineup of this team played over the limit, or is over it where an unfinished log stops.
 pub spec fn is_over_limit(log: Log, side: Side) -> Bool {
   end = log.events.size
@@ -100,4 +122,20 @@ pub proof fn breaches_are_what_played(log: Log, side: Side, end: Int) {
   decreases end
 
   if end > 0 { breaches_are_what_played(log, side, end - 1) }
+}
+
+pub proof fn stretches_add_up(log: Log, side: Side, players: [Player], end: Int) {
+  require 0 <= end <= log.events.size, runs_forward(log, end)
+
+  spec played = team(log, side, end).played
+  claim played.sum(stretch => if stretch.players == players { stretch.seconds } else { 0 })
+    == seconds_by(log, side, players, end)
+  claim played.sum(stretch => if stretch.players == players { stretch.scored } else { 0 })
+    == goals_during(log, side, players, side, end)
+  claim played.sum(stretch => if stretch.players == players { stretch.conceded } else { 0 })
+    == goals_during(log, side, players, opponent(side), end)
+
+  decreases end
+
+  if end > 0 { stretches_add_up(log, side, players, end - 1) }
 }

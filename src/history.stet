@@ -139,3 +139,25 @@ pub proof fn stretches_add_up(log: Log, side: Side, players: [Player], end: Int)
 
   if end > 0 { stretches_add_up(log, side, players, end - 1) }
 }
+
+// Each stretch begins when the one before it ends, and with other players. So a breach is listed
+// once, from the moment that it began.
+pub proof fn stretches_follow_on(log: Log, side: Side, end: Int) {
+  require 0 <= end <= log.events.size, runs_forward(log, end)
+
+  spec timing = log.header.timing
+  spec now = team(log, side, end)
+  claim every at in 1..now.played.size { now.played[at - 1].players != now.played[at].players }
+  claim every at, stretch in now.played {
+    timing.elapsed(stretch.since) == now.played[..at].sum(earlier => earlier.seconds)
+  }
+
+  // The induction also needs these, for the stretch that may begin next.
+  claim now.played.sum(stretch => stretch.seconds) == timing.elapsed(stamp(log, end))
+  claim (now.played.last() is some(last) and last.players == now.players)
+    or timing.elapsed(now.changed_at) == timing.elapsed(stamp(log, end))
+
+  decreases end
+
+  if end > 0 { stretches_follow_on(log, side, end - 1) }
+}

@@ -67,11 +67,73 @@ fn read_new_line(edit words: Words) -> Text {
   words.phrase()
 }
 
+spec fn replaces(correction: Correction, number: Int) -> Bool {
+  correction.target == number and correction.change is not :insert(_)
+}
+
+// No line has more than one fix or void.
+pub spec fn never_clash(corrections: [Correction]) -> Bool {
+  every later, correction in corrections {
+    every earlier in 0..later {
+      correction.change is :insert(_) or not replaces(corrections[earlier], correction.target)
+    }
+  }
+}
+
+spec fn added_by(correction: Correction) -> [Line] {
+  match correction.change {
+    :fix(text) | :insert(text) => [Line { number: correction.line, text }]
+    :void => []
+  }
+}
+
+spec fn in_place_of(line: Line, corrections: [Correction]) -> [Line] {
+  if corrections.first_where(correction => replaces(correction, line.number)) is some(found) {
+    return added_by(found)
+  }
+
+  if line.text.size == 0 or is_correction(line) { [] } else { [line] }
+}
+
+spec fn inserted_after(number: Int, corrections: [Correction]) -> [Line] {
+  corrections.flat_map(
+    correction => if correction.target == number and correction.change is :insert(_) {
+      added_by(correction)
+    } else {
+      []
+    }
+  )
+}
+
 // Returns the log as it should have been typed, with no blank lines. A line that comes from a
 // correction has the correction's number, since that's where a mistake in it would be.
 pub fn apply(typed: [Line], corrections: [Correction]) -> List<Line> {
+  // Each line is kept, fixed or voided where it stands, and is followed by what's inserted after
+  // it.
+  claim if never_clash(corrections) {
+    result == typed.flat_map(
+      line => in_place_of(line, corrections) + inserted_after(line.number, corrections)
+    )
+  }
+
   var voided = Set<Int>(), fixed = Map<Int, Line>(), inserted = Map<Int, List<Line>>()
-  for correction in corrections {
+  for at, correction in corrections {
+    invariant every number: Int {
+      (inserted.get(number) else []) == inserted_after(number, corrections[..at])
+    }
+
+    invariant every number: Int {
+      (fixed.has(number) or voided.has(number))
+        == any done in corrections[..at] { replaces(done, number) }
+    }
+
+    invariant if never_clash(corrections) {
+      every done in corrections[..at] {
+        done.change is :insert(_)
+          or added_by(done) == if fixed.get(done.target) is some(fix) { [fix] } else { [] }
+      }
+    }
+
     match correction.change {
       :fix(text) => fixed[correction.target] = Line { number: correction.line, text }
       :void => _ = voided.add(correction.target)
@@ -81,7 +143,13 @@ pub fn apply(typed: [Line], corrections: [Correction]) -> List<Line> {
   }
 
   var corrected = List<Line>()
-  for line in typed {
+  for at, line in typed {
+    invariant if never_clash(corrections) {
+      corrected == typed[..at].flat_map(
+        done => in_place_of(done, corrections) + inserted_after(done.number, corrections)
+      )
+    }
+
     if fixed.get(line.number) is some(fix) {
       corrected.push(fix)
     } else if not (line.text.is_empty() or is_correction(line) or voided.has(line.number)) {

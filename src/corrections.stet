@@ -12,12 +12,78 @@ pub data Correction { line: Int, target: Int, was: Text, change: Change }
 
 fn is_correction(line: Line) -> Bool { keywords.has(line.keyword()) }
 
+// What this line says by itself, if it's a correction. Only claims use this.
+fn correction_on(line: Line, typed: [Line]) -> Correction? {
+  if not is_correction(line) { return none }
+  var words = Words.new(line.text)
+  read_correction(line.number, edit words, typed[..line.number - 1]) catch _ { return none }
+}
+
+// A later correction in effect voids this one, or wins the line that this one fixes or voids.
+spec fn is_overruled(correction: Correction, in_effect: [Correction]) -> Bool {
+  any later in in_effect {
+    later.line > correction.line
+      and (replaces(later, correction.line)
+        or (replaces(later, correction.target) and correction.change is not :insert(_)))
+  }
+}
+
 // Returns the corrections that are in effect, in the order they were typed. Of the fixes and voids
 // for one line, that's the last which hasn't been voided itself.
 pub fn read(typed: [Line]) -> List<Correction> {
+  proved require lines.are_numbered(typed)
+  claim if succeeds { never_clash(result) }
+  claim if succeeds {
+    every at in 1..result.size { result[at - 1].line < result[at].line }
+  }
+
+  // Each of them was typed, and each that was typed is in effect unless it's overruled.
+  claim if succeeds {
+    every correction in result {
+      1 <= correction.target < correction.line <= typed.size
+        and correction_on(typed[correction.line - 1], typed) == correction
+    }
+  }
+
+  claim if succeeds {
+    every line in typed {
+      if correction_on(line, typed) returns some(correction) {
+        result.has(correction) == not is_overruled(correction, result)
+      }
+    }
+  }
+
   // A correction can only name an earlier line, so going backward settles each before it's reached.
   var in_effect = List<Correction>(), settled = Set<Int>()
+  spec order = typed.filter(is_correction).reversed()
+  spec var done = 0
   lines.read_each(typed.filter(is_correction).reversed(), (number, edit words) => {
+    invariant 0 <= done <= order.size
+    invariant every later in 0..in_effect.size {
+      every earlier in 0..later { in_effect[earlier].line > in_effect[later].line }
+    }
+
+    invariant every correction in in_effect {
+      every left in done..order.size { order[left].number < correction.line }
+    }
+
+    invariant every target: Int {
+      settled.has(target) == any correction in in_effect { replaces(correction, target) }
+    }
+
+    invariant never_clash(in_effect)
+    invariant every correction in in_effect {
+      1 <= correction.target < correction.line <= typed.size
+        and correction_on(typed[correction.line - 1], typed) == correction
+    }
+
+    invariant every line in order[..done] {
+      if correction_on(line, typed) returns some(correction) {
+        in_effect.has(correction) == not is_overruled(correction, in_effect)
+      }
+    }
+
+    spec done += 1
     if settled.has(number) {
       _ = words.phrase()
       return
@@ -29,10 +95,18 @@ pub fn read(typed: [Line]) -> List<Correction> {
     }
   })
 
+  prove done == order.size
+  prove every line in typed { not is_correction(line) or order.has(line) }
+  prove every correction: Correction {
+    is_overruled(correction, in_effect.reversed()) == is_overruled(correction, in_effect)
+  }
+
   in_effect.reversed()
 }
 
 fn read_correction(line: Int, edit words: Words, earlier: [Line]) -> Correction {
+  claim if succeeds { result.line == line and 1 <= result.target <= earlier.size }
+
   keyword = words.word("a keyword").lower_ascii()
   if keyword == "insert" { words.keyword("after") }
   target = words.value("the number of an earlier line", word => {
@@ -108,13 +182,12 @@ spec fn inserted_after(number: Int, corrections: [Correction]) -> [Line] {
 // Returns the log as it should have been typed, with no blank lines. A line that comes from a
 // correction has the correction's number, since that's where a mistake in it would be.
 pub fn apply(typed: [Line], corrections: [Correction]) -> List<Line> {
-  // Each line is kept, fixed or voided where it stands, and is followed by what's inserted after
-  // it.
-  claim if never_clash(corrections) {
-    result == typed.flat_map(
-      line => in_place_of(line, corrections) + inserted_after(line.number, corrections)
-    )
-  }
+  proved require never_clash(corrections)
+
+  // Each line is kept, fixed or voided where it stands, and its inserted lines follow it.
+  claim result == typed.flat_map(
+    line => in_place_of(line, corrections) + inserted_after(line.number, corrections)
+  )
 
   var voided = Set<Int>(), fixed = Map<Int, Line>(), inserted = Map<Int, List<Line>>()
   for at, correction in corrections {
@@ -127,11 +200,9 @@ pub fn apply(typed: [Line], corrections: [Correction]) -> List<Line> {
         == any done in corrections[..at] { replaces(done, number) }
     }
 
-    invariant if never_clash(corrections) {
-      every done in corrections[..at] {
-        done.change is :insert(_)
-          or added_by(done) == if fixed.get(done.target) is some(fix) { [fix] } else { [] }
-      }
+    invariant every done in corrections[..at] {
+      done.change is :insert(_)
+        or added_by(done) == if fixed.get(done.target) is some(fix) { [fix] } else { [] }
     }
 
     match correction.change {
@@ -144,11 +215,9 @@ pub fn apply(typed: [Line], corrections: [Correction]) -> List<Line> {
 
   var corrected = List<Line>()
   for at, line in typed {
-    invariant if never_clash(corrections) {
-      corrected == typed[..at].flat_map(
-        done => in_place_of(done, corrections) + inserted_after(done.number, corrections)
-      )
-    }
+    invariant corrected == typed[..at].flat_map(
+      done => in_place_of(done, corrections) + inserted_after(done.number, corrections)
+    )
 
     if fixed.get(line.number) is some(fix) {
       corrected.push(fix)

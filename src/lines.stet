@@ -20,8 +20,14 @@ pub fn mistake_at(line: Int, message: Str) -> Mistakes {
   Mistakes { all: [Mistake { line, message }] }
 }
 
+pub spec fn are_numbered(lines: [Line]) -> Bool {
+  every at, line in lines { line.number == at + 1 }
+}
+
 // Returns every line, even the blank ones, so that line n is at index n - 1.
 pub fn split(log: [u8]) -> List<Line> {
+  claim if succeeds { are_numbered(result) }
+
   var lines = List<Line>()
   for bytes in (log.strip_prefix("\u{feff}") else log).split('\n') {
     number = lines.size + 1
@@ -52,7 +58,7 @@ pub fn Line.keyword(self) -> Text { (@text.words().first() else "").lower_ascii(
 pub fn read_each(lines: [Line], read: fn(Int, edit Words) fails Problem) {
   var mistakes = List<Mistake>()
   for line in lines {
-    var words = Words { rest: line.text }
+    var words = Words.new(line.text)
     {
       read(line.number, edit words)
       words.finish()

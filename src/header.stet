@@ -27,10 +27,46 @@ pub data Header {
   allowances: List<Allowance> = [],
 }
 
+pub spec fn Allowance.covers(self, tag: Str, class: Int) -> Bool {
+  @tag == tag and @lowest <= class <= @highest
+}
+
+// No two allowances for one tag share a class.
+pub spec fn are_distinct(allowances: [Allowance]) -> Bool {
+  every later, b in allowances {
+    every a in allowances[..later] {
+      a.tag != b.tag or a.highest < b.lowest or b.highest < a.lowest
+    }
+  }
+}
+
+// What one tag is worth to a player of this class.
+pub spec fn worth(allowances: [Allowance], tag: Str, class: Int) -> Int {
+  if allowances.first_where(allowance => allowance.covers(tag, class)) is some(found) {
+    found.amount
+  } else {
+    0
+  }
+}
+
+pub spec fn worth_of_tags(allowances: [Allowance], tags: [Text], class: Int) -> Int {
+  last = tags.last() else return 0
+  earlier = tags[..tags.size - 1]
+  worth_of_tags(allowances, earlier, class)
+    + if earlier.has(last) { 0 } else { worth(allowances, last, class) }
+}
+
 // Each line has to begin with one of `keywords`.
 pub fn read(header_lines: [Line]) -> Header {
+  claim if succeeds {
+    are_distinct(result.allowances)
+      and result.limit.base <= (result.limit.cap else result.limit.base)
+  }
+
   var header = Header { limit: Limit { base: 0 } }, set_at = Map<Text, Int>()
   lines.read_each(header_lines, (number, edit words) => {
+    invariant are_distinct(header.allowances)
+
     keyword = words.word("a keyword").lower_ascii()
     if keyword != "allowance" and set_at.get(keyword) is some(first) {
       fail Problem { message: "'{keyword}' was already given on line {first}" }
@@ -101,7 +137,49 @@ fn Allowance.overlaps(self, other: Allowance) -> Bool {
 
 // The half points that a player with this class and these tags adds to the limit.
 pub fn Header.allowance_for(self, class: HalfPoints, tags: [Text]) -> Size {
+  proved require are_distinct(@allowances)
+
+  // Each tag counts once, however often it's typed, and for one allowance at most.
+  claim result == worth_of_tags(@allowances, tags, class)
+
+  proof tags_add_up(@allowances, tags, class)
   @allowances
     .filter(allowance => tags.has(allowance.tag) and allowance.lowest <= class <= allowance.highest)
     .sum(allowance => allowance.amount)
+}
+
+proof fn tags_add_up(allowances: [Allowance], tags: [Text], class: Int) {
+  require are_distinct(allowances)
+  claim worth_of_tags(allowances, tags, class)
+    == allowances
+      .filter(
+        allowance => tags.has(allowance.tag) and allowance.lowest <= class <= allowance.highest
+      )
+      .sum(allowance => allowance.amount)
+
+  if tags.last() is some(last) {
+    tags_add_up(allowances, tags[..tags.size - 1], class)
+    one_more_tag(allowances, tags[..tags.size - 1], last, class)
+    prove tags == tags[..tags.size - 1] + [last]
+  }
+}
+
+proof fn one_more_tag(allowances: [Allowance], tags: [Text], tag: Text, class: Int) {
+  require are_distinct(allowances)
+  claim allowances
+      .filter(
+        allowance => (tags + [tag]).has(allowance.tag)
+          and allowance.lowest <= class <= allowance.highest
+      )
+      .sum(allowance => allowance.amount)
+    == allowances
+        .filter(
+          allowance => tags.has(allowance.tag) and allowance.lowest <= class <= allowance.highest
+        )
+        .sum(allowance => allowance.amount)
+      + if tags.has(tag) { 0 } else { worth(allowances, tag, class) }
+
+  if allowances.size > 0 {
+    one_more_tag(allowances[..allowances.size - 1], tags, tag, class)
+  }
 }

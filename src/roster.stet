@@ -1,6 +1,6 @@
 // The two teams: their players and their starting lineups.
 import unicode
-import ./header { Header }
+import ./header { Header, are_distinct }
 import ./lines { Line, Problem, Words }
 import ./lineup { Lineup, Player }
 
@@ -26,6 +26,8 @@ pub fn Teams.on(self, side: Side) -> edit Team {
 
 // The lines may be in any order.
 pub fn read(roster_lines: [Line], header: Header) -> Teams {
+  proved require are_distinct(header.allowances)
+
   var teams = read_teams(roster_lines.filter(line => line.keyword() == "team"))
   lines.read_each(roster_lines.filter(line => line.keyword() == "player"), (_, edit words) => {
     words.keyword("player")
@@ -81,6 +83,8 @@ pub fn Teams.read_side(self, edit words: Words) -> Side {
 
 // Reads a number, a class, and then a name and +tags in any order.
 fn Team.add_member(edit self, edit words: Words, header: Header) {
+  proved require are_distinct(header.allowances)
+
   number = words.value("a player's number", word => word.parse_digits(10))
   if @members.has(number) {
     fail Problem { message: "{@code} already has a number {number}" }

@@ -26,6 +26,16 @@ pub fn is_event(line: Line) -> Bool {
 }
 
 pub fn read(event_lines: [Line], header: Header, teams: Teams) -> List<Event> {
+  claim if succeeds {
+    result.map(event => event.line) == event_lines.map(line => line.number)
+  }
+
+  claim if succeeds {
+    every event in result {
+      event.stamp.clock <= header.timing.length_of(event.stamp.period)
+    }
+  }
+
   var events = List<Event>()
   lines.read_each(event_lines, (line, edit words) => {
     stamp = read_stamp(edit words, header.timing)

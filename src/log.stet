@@ -9,6 +9,15 @@ pub data Log { header: Header, teams: Teams, events: List<Event>, corrections: L
 
 // Each stage needs the ones before it, so only the mistakes of the first that fails are reported.
 pub fn read(input: [u8]) -> Log {
+  // Each event line of the corrected log is one event, in the same order.
+  claim if succeeds {
+    result.corrections == corrections.read(lines.split(input))
+      and result.events.map(event => event.line)
+        == corrections.apply(lines.split(input), result.corrections)
+          .filter(events.is_event)
+          .map(line => line.number)
+  }
+
   typed = lines.split(input)
   in_effect = corrections.read(typed)
   corrected = corrections.apply(typed, in_effect)

@@ -49,6 +49,15 @@ test "a log with mistakes gets no record, and exits with 2" with scenarios {
   })
 }
 
+test "a mistyped word can't send commands to the terminal" with scenarios {
+  with_tool(() => {
+    expect run_command("", input: opening + "P1 5:00 goal \u{1b}c") == CommandResult {
+      exit_code: 2,
+      stderr: "scorelog: line 21: expected A or B, but found '\\x1bc'\n",
+    }
+  })
+}
+
 test "a missing file exits with 2" with scenarios {
   with_tool(() => {
     expect run_command("x")

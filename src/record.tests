@@ -51,6 +51,16 @@ test "a name can't send commands to the terminal" {
   expect not text.has(0x1b)
 }
 
+test "nor can a player's name, a team's code or a corrected line" {
+  text = of(
+    opening.replace(" B ", " B\u{1b}c ")
+      + "player A 9 1.0 \u{1b}[2J\nfix 21 player A 9 1.0 \u{1b}[1J\n"
+      + "P1 5:00 sub B\u{1b}c off 1 on 5\nP1 4:00 goal B\u{1b}c"
+  ).text
+  expect not text.has(0x1b)
+  expect text.contains("  9  \u{fffd}[1J ") and text.contains("goal B\u{fffd}c\n")
+}
+
 test "goals are counted by period, as far as the game went" {
   text = record_of("P1 0:00 goal A; P2 8:00 goal B; OT1 1:00 goal B; OT1 0:30 goal B").text
   expect text.split_text("\n\n")[1].lines()

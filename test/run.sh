@@ -32,6 +32,11 @@ END
 expect_exit 0 "$PROGRAM" log
 expect_text out 'A 1, B 0'
 
+if [ -w /dev/full ]; then
+  expect_exit 3 sh -c '"$PROGRAM" log > /dev/full'
+  expect_text err 'the record is incomplete'
+fi
+
 echo 'P1 4:00 sub A off 1 on 2' >> log
 expect_exit 1 "$PROGRAM" < log
 expect_text out OVER
@@ -43,5 +48,6 @@ expect_text err "line 11: 1 isn't on court"
 expect_exit 2 "$PROGRAM" missing
 expect_text err 'no such file or folder'
 
+expect_exit 2 "$PROGRAM" --no-such-option
 expect_exit 0 "$PROGRAM" --help
 expect_text out usage

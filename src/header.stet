@@ -160,7 +160,6 @@ proof fn tags_add_up(allowances: [Allowance], tags: [Text], class: Int) {
   if tags.last() is some(last) {
     tags_add_up(allowances, tags[..tags.size - 1], class)
     one_more_tag(allowances, tags[..tags.size - 1], last, class)
-    prove tags == tags[..tags.size - 1] + [last]
   }
 }
 

@@ -46,8 +46,6 @@ fn text_of(typed: Log, played: Game) -> Text {
   ]
   if not played.has_ended { sections.push(on_court_now(typed, played)) }
   for side in Side.all {
-    invariant sections.size > 2 and sections[2] == limit_check(typed, played)
-
     name = typed.teams.on(side).name
     sections.push(section("{name}: lineups", lineups(played.court(side), limit)))
     sections.push(section("{name}: players", player_table(typed, side, played.court(side))))

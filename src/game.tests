@@ -142,6 +142,12 @@ test "a player serves two penalties one after the other" {
   expect served("P1 5:00 penalty A 1 1:00 full; P1 5:00 penalty A 1; P1 4:50 goal B") == (90, 0)
 }
 
+test "nobody in the box can score, however many are in it" {
+  scorer = each(1, 2)
+  expect refusal("P1 5:00 penalty A 1; P1 5:00 penalty A 2; P1 4:50 goal A {scorer}")
+    == "23: {scorer} is serving a penalty, and can't score"
+}
+
 test "a substitute can take over an ejected player's penalty" {
   script =
     "P1 5:00 penalty A 1; P1 4:50 release A 1; P1 4:50 sub A off 1 on 5; P1 4:50 penalty A 5 0:20"

@@ -23,6 +23,11 @@ test "every setting is read" {
   }
 }
 
+test "an allowance's tag may be typed with its +" {
+  expect header_of("limit 8\nallowance +female 0.5").allowances
+    == [Allowance { tag: "female", amount: 1 }]
+}
+
 test "an allowance depends on the class, and different tags add up" {
   header = header_of(
     "limit 8\nallowance female 0.5 for 0.5-1.5\nallowance female 1 for 2-3\nallowance veteran 0.5"

@@ -18,6 +18,13 @@ pub fn read(input: [u8]) -> Log {
           .map(line => line.number)
   }
 
+  // No line is passed over, so a mistyped event can't go missing.
+  claim if succeeds {
+    every line in corrections.apply(lines.split(input), result.corrections) {
+      is_header(line) or is_roster(line) or events.is_event(line)
+    }
+  }
+
   typed = lines.split(input)
   in_effect = corrections.read(typed)
   corrected = corrections.apply(typed, in_effect)
@@ -36,6 +43,9 @@ fn is_header(line: Line) -> Bool { header.keywords.has(line.keyword()) }
 fn is_roster(line: Line) -> Bool { roster.keywords.has(line.keyword()) }
 
 fn refuse_unknown(corrected: [Line]) {
+  claim succeeds
+    == every line in corrected { is_header(line) or is_roster(line) or events.is_event(line) }
+
   unknown =
     corrected.filter(line => not (is_header(line) or is_roster(line) or events.is_event(line)))
   lines.read_each(unknown, (_, edit words) => {

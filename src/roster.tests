@@ -43,3 +43,9 @@ test "each team has one starting lineup, with four places" {
   expect refusal(two_teams + "start A 1 none none none 1")
     == "5: expected the end of the line, but found '1'"
 }
+
+test "a tag that's stuck to the name is refused" {
+  word = each("Vogt+female", "Vogt\u{a0}+female", "(+female)")
+  expect refusal(two_teams + "player A 2 1.0 Lena {word}")
+    == "5: '{word}' has a + in it, and a tag needs a plain space before its +"
+}

@@ -49,3 +49,19 @@ test "a tag that's stuck to the name is refused" {
   expect refusal(two_teams + "player A 2 1.0 Lena {word}")
     == "5: '{word}' has a + in it, and a tag needs a plain space before its +"
 }
+
+// Leaves out what would end the line or begin a comment.
+fn within_line(text: Str) -> Text { text.replace("\n", "").replace("#", "") }
+
+test "a typed tag counts or its line is refused, whatever is around it" (
+  before: Text,
+  after: Text,
+) {
+  line = "player A 2 1.0 {within_line(before)}+female{within_line(after)}\n"
+  teams = teams_of(two_teams + line + "start A 1 2 none none\nstart B 1 none none none") catch e {
+    expect e.all.map(mistake => mistake.line) == [some(5)]
+    return
+  }
+
+  expect teams.home.members[2].player.allowance == 1
+}

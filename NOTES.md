@@ -39,6 +39,7 @@ SPEC.md is a short brief, so these were decided here. The owner may want them ot
 - A player's number is a whole number, so 07 is 7, and 00 is 0.
 - A +tag with no allowance in the header is refused. One whose classes leave the player out adds
   nothing. Two allowances for one tag can't share a class, and the cap can't be below the limit.
+- A player's name can't have a + in it, since `Vogt+female` most likely means a tag.
 - A player's penalties are served one after the other, and carry over between periods. `release`
   ends them all, and is refused for a player who is already out of the box.
 - Fixing or voiding a blank line or a comment is refused. An inserted line stays even if the line

@@ -94,7 +94,13 @@ fn Team.add_member(edit self, edit words: Words, header: Header) {
   var name = List<Text>(), tags = List<Text>()
   while not words.is_done() {
     word = words.word("a name or a +tag")
-    if word.strip_prefix("+") is some(tag) { tags.push(tag.lower_ascii()) } else { name.push(word) }
+    if word.strip_prefix("+") is some(tag) {
+      tags.push(tag.lower_ascii())
+    } else if word.has('+') {
+      fail Problem { message: "'{word}' has a + in it, and a tag needs a plain space before its +" }
+    } else {
+      name.push(word)
+    }
   }
 
   // A mistyped tag would lose an allowance, and a legal lineup would be reported.

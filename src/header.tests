@@ -51,3 +51,8 @@ test "a header that's unclear is refused" {
   expect refusal("allowance a 1 for 1-2\nallowance a 0.5 for 2-3")
     == "2: 'a' already has an allowance for some of these classes"
 }
+
+test "a tag in another case isn't another tag" {
+  expect refusal("limit 8\nallowance élite 0.5\nallowance Élite 0.5")
+    == "3: 'élite' already has an allowance for some of these classes"
+}

@@ -65,3 +65,15 @@ test "a typed tag counts or its line is refused, whatever is around it" (
 
   expect teams.home.members[2].player.allowance == 1
 }
+
+test "a tag is the same in either case, and however its accents are typed" {
+  declared = each("vétéran", "VÉTÉRAN", "ve\u{301}te\u{301}ran")
+  typed = each("vétéran", "VÉTÉRAN", "ve\u{301}te\u{301}ran")
+  teams = read(
+    lines.split(
+      two_teams + "player A 2 1.0 +{typed}\nstart A 1 2 none none\nstart B 1 none none none"
+    ),
+    header.read(lines.split("limit 8\nallowance {declared} 0.5")),
+  )
+  expect teams.home.members[2].player.allowance == 1
+}

@@ -1,4 +1,5 @@
 // The header: the game's title, and the competition's timing, limit and allowances.
+import unicode
 import ./clock { Timing }
 import ./lines { Line, Problem, Words }
 import ./points { HalfPoints }
@@ -107,7 +108,7 @@ fn Header.set(edit self, keyword: Str, edit words: Words) {
 }
 
 fn read_allowance(edit words: Words) -> Allowance {
-  tag = words.word("a tag, such as female").trim_prefix("+").lower_ascii()
+  tag = unicode.name_key(words.word("a tag, such as female").trim_prefix("+"))
   amount = words.points()
   if not words.accept("for") { return Allowance { tag, amount } }
 

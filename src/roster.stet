@@ -95,7 +95,7 @@ fn Team.add_member(edit self, edit words: Words, header: Header) {
   while not words.is_done() {
     word = words.word("a name or a +tag")
     if word.strip_prefix("+") is some(tag) {
-      tags.push(tag.lower_ascii())
+      tags.push(unicode.name_key(tag))
     } else if word.has('+') {
       fail Problem { message: "'{word}' has a + in it, and a tag needs a plain space before its +" }
     } else {

@@ -41,3 +41,9 @@ test "a mistyped action is refused" {
   expect refusal("P1 7:00 sub A off 1 2 on 5")
     == "21: that's 2 off and 1 on: write 'none' for an empty place"
 }
+
+test "a goal can't hide in a comment or a name, behind a line break that isn't LF" {
+  before = each("# second half", "player A 9 1.0 Jo")
+  expect refusal("{before}{each("\r", "\u{2028}")}P1 7:00 goal A")
+    == "21: there's a line break inside this line: only LF or CR LF can end one"
+}

@@ -516,3 +516,33 @@ test "a corrected log gives the same record as one that was typed right" (seed: 
   expect corrected.text.cut_text("\n== Corrections").0 == clean.text
   expect corrected.is_over_limit == clean.is_over_limit
 }
+
+// Every way that Unicode lets a line end. The first two are the ones that have to work.
+const line_ends: List<Text> = [
+  "\n",
+  "\r\n",
+  "\r",
+  "\u{b}",
+  "\u{c}",
+  "\u{85}",
+  "\u{2028}",
+  "\u{2029}",
+]
+
+test "however a line ends, the next is read or the log is refused there" (seed: u64) {
+  var rng = random.new(seed)
+  log = random_game(edit rng).log(edit rng)
+  clean = record.of(log.join("\n"))
+  for kind, line_end in line_ends {
+    at = rng.below(log.size - 1)
+    comment = ["", " #", " # checked"][rng.below(3)]
+    typed = log[..=at].join("\n") + comment + line_end + log[at + 1..].join("\n")
+    result = record.of(typed) catch mistakes {
+      expect kind >= 2
+      expect mistakes.all.map(mistake => mistake.line) == [some(at + 1)]
+      continue
+    }
+
+    expect result == clean
+  }
+}

@@ -47,5 +47,6 @@ SPEC.md is a short brief, so these were decided here. The owner may want them ot
 - A mistake in a corrected or inserted line is reported at the line of the correction.
 - Mistakes are reported a stage at a time: corrections, unknown lines, header, teams, players,
   starting lineups, then events. Of the events that couldn't have happened, only the first is.
-- The log has to be UTF-8, and a correction can't mend a line that isn't. Control characters in
-  names are printed as U+FFFD.
+- The log has to be UTF-8, and its lines end with LF or CR LF. Another line break inside a line, such
+  as a lone CR, is refused, even in a comment. A correction can't mend either mistake.
+- Other control characters in names are printed as U+FFFD.

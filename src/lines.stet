@@ -1,4 +1,5 @@
 // The log's lines, their words, and the mistakes that are found in them.
+import unicode
 import ./clock
 import ./points
 
@@ -32,10 +33,21 @@ pub fn split(log: [u8]) -> List<Line> {
   for bytes in (log.strip_prefix("\u{feff}") else log).split('\n') {
     number = lines.size + 1
     text = bytes.utf8() else fail mistake_at(number, "the line isn't UTF-8 text")
+    if has_line_break(text) {
+      fail mistake_at(number, "there's a line break inside this line: only LF or CR LF can end one")
+    }
+
     lines.push(Line { number, text: without_comment(text.trim()) })
   }
 
   lines
+}
+
+// What follows such a break would be lost in a comment or a name. It can't start a new line either,
+// since editors disagree on whether it does, and corrections go by line numbers.
+fn has_line_break(text: Str) -> Bool {
+  unicode.trim(text).chars
+    .any(c => c is '\r' | '\u{b}' | '\u{c}' | '\u{85}' | '\u{2028}' | '\u{2029}')
 }
 
 // Later in a line, a # has to stand alone to begin a comment, so that "Match #3" can be a title.

@@ -148,6 +148,18 @@ test "nobody in the box can score, however many are in it" {
     == "23: {scorer} is serving a penalty, and can't score"
 }
 
+test "leaving out the scorer doesn't let a team score with nobody free to" {
+  three_boxed = "P1 5:00 penalty A 1; P1 5:00 penalty A 2; P1 5:00 penalty A 3; "
+  last = each("penalty A 4", "sub A off 4 on none")
+  expect refusal(three_boxed + "P1 5:00 {last}; P1 4:50 goal A")
+    == "25: the team has nobody on court and out of the box, and can't score"
+  expect refusal(three_boxed + "P1 5:00 {last}; P1 4:50 goal B") == "no mistakes"
+  expect refusal(three_boxed + "P1 5:00 {last}; P1 4:30 goal A") == "no mistakes"
+  expect refusal(three_boxed + "P1 4:50 goal A") == "no mistakes"
+  expect refusal("P1 5:00 sub A off 1 2 3 4 on none none none none; P1 4:50 goal A")
+    == "22: the team has nobody on court and out of the box, and can't score"
+}
+
 test "a substitute can take over an ejected player's penalty" {
   script =
     "P1 5:00 penalty A 1; P1 4:50 release A 1; P1 4:50 sub A off 1 on 5; P1 4:50 penalty A 5 0:20"

@@ -66,6 +66,9 @@ pub spec fn allows(team: TeamState, side: Side, action: Action) -> Bool {
   match action {
     :goal(by, some(scorer)) if by == side =>
       has_number(team.players, scorer.number) and not is_in_box(team.box, scorer.number)
+    :goal(by, none) if by == side => any player in team.players {
+      not is_in_box(team.box, player.number)
+    }
     :sub(by, change) if by == side => can_substitute(team.players, team.box, change)
     :penalty(by, penalty) if by == side => has_number(team.players, penalty.number)
     :release(by, player) if by == side => is_in_box(team.box, player.number)

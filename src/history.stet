@@ -110,6 +110,20 @@ pub proof fn only_substitutions_change_lineups(log: Log, side: Side, at: Int) {
     or (log.events[at].action is :sub(by, _) and by == side)
 }
 
+// Whether or not the line names its scorer, somebody was on court and out of the box to score it.
+pub proof fn every_goal_has_a_scorer(log: Log, side: Side, at: Int) {
+  require 0 <= at < log.events.size, is_possible(log, at)
+
+  spec then = after_clock(team(log, side, at), gap(log, at))
+  claim if log.events[at].action is :goal(by, _) and by == side {
+    any player in then.players {
+      every penalty in then.box { penalty.number != player.number }
+    }
+  } by {
+    unfold is_possible(log, at)
+  }
+}
+
 pub proof fn breaches_are_what_played(log: Log, side: Side, end: Int) {
   require 0 <= end <= log.events.size
   claim (any stretch in team(log, side, end).played {

@@ -42,6 +42,7 @@ SPEC.md is a short brief, so these were decided here. The owner may want them ot
 - A player's name can't have a + in it, since `Vogt+female` most likely means a tag.
 - A player's penalties are served one after the other, and carry over between periods. `release`
   ends them all, and is refused for a player who is already out of the box.
+- A goal with no scorer is refused if the team has nobody on court who is out of the box.
 - Fixing or voiding a blank line or a comment is refused. An inserted line stays even if the line
   that it follows is voided, and several after one line keep the order they were typed in.
 - A mistake in a corrected or inserted line is reported at the line of the correction.

@@ -163,8 +163,12 @@ pub fn Court.run_clock(edit self, seconds: Int) {
 pub fn Court.score(edit self, scorer: Player?) {
   spec was = (old self).state()
   claim fails
-    == (scorer is some(player)
-      and (is_in_box(was.box, player.number) or not has_number(was.players, player.number)))
+    == if scorer is some(player) {
+      is_in_box(was.box, player.number) or not has_number(was.players, player.number)
+    } else {
+      every player in was.players { is_in_box(was.box, player.number) }
+    }
+
   claim if succeeds {
     @state() == TeamState { ..was, played: credited(was, 0, 1, 0) }
   }
@@ -174,6 +178,8 @@ pub fn Court.score(edit self, scorer: Player?) {
     if @box.holds(player.number) {
       fail Problem { message: "{player.number} is serving a penalty, and can't score" }
     }
+  } else if @lineup.players.all(player => @box.holds(player.number)) {
+    fail Problem { message: "the team has nobody on court and out of the box, and can't score" }
   }
 
   @credit(Tally { scored: 1 })

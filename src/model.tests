@@ -62,6 +62,7 @@ fn ModelTeam.allowed(self, numbers: [Int]) -> F64 {
 
 fn ModelTeam.is_illegal(self, numbers: [Int]) -> Bool { @points(numbers) > @allowed(numbers) }
 fn ModelTeam.is_boxed(self, number: Int) -> Bool { @box.any(sentence => sentence.number == number) }
+fn ModelTeam.can_score(self) -> Bool { @on_court.any(number => not @is_boxed(number)) }
 fn ModelTeam.goals(self) -> Int { @plays.sum(play => play.scored) }
 
 fn ModelTeam.is_serving(self, at: Int) -> Bool {
@@ -268,7 +269,7 @@ fn Model.step(edit self, edit rng: random.Rng) {
     0 => @tick()
     1 | 2 => for _ in 0..rng.below(40) { @tick() }
     3 | 4 if is_on and not is_boxed => @goal(side, number)
-    3 => @goal(side, none)
+    3 if @teams[side].can_score() => @goal(side, none)
     5..=8 => @substitute(side, edit rng)
     9 | 10 if is_on => {
       @teams[side].box.push(Sentence {
@@ -417,10 +418,11 @@ test "the record agrees with a game that's played second by second" (seed: u64) 
 // Any action at all by this team, and whether it could happen now.
 fn ModelTeam.any_action(self, edit rng: random.Rng) -> (Text, Bool) {
   number = rng.below(squad_size)
-  match rng.below(6) {
+  match rng.below(7) {
     0 => ("goal {@code} {number}", @on_court.has(number) and not @is_boxed(number))
     1 => ("penalty {@code} {number}", @on_court.has(number))
     2 => ("release {@code} {number}", @is_boxed(number))
+    3 => ("goal {@code}", @can_score())
     else => {
       count = 1 + rng.below(3)
       off = mostly_from(@on_court, count, edit rng)

@@ -18,6 +18,13 @@ pub fn read(input: [u8]) -> Log {
           .map(line => line.number)
   }
 
+  // The limit and the rosters come from the corrected lines too.
+  claim if succeeds {
+    spec mended = corrections.apply(lines.split(input), result.corrections)
+    result.header == header.read(mended.filter(is_header))
+      and result.teams == roster.read(mended.filter(is_roster), result.header)
+  }
+
   // No line is passed over, so a mistyped event can't go missing.
   claim if succeeds {
     every line in corrections.apply(lines.split(input), result.corrections) {

@@ -119,8 +119,6 @@ pub proof fn every_goal_has_a_scorer(log: Log, side: Side, at: Int) {
     any player in then.players {
       every penalty in then.box { penalty.number != player.number }
     }
-  } by {
-    unfold is_possible(log, at)
   }
 }
 

@@ -16,6 +16,13 @@ SPEC.md is a short brief, so these were decided here. The owner may want them ot
   as it most likely means that a goal is missing.
 - **What does a lineup over the limit cost?** That's for the officials. The record reports it, and
   its time and goals count as they were played.
+- **Can two goals have the same clock?** Yes, so a goal that's typed twice counts twice, with no
+  warning. The second could be refused.
+- **Should a likely slip in the header or a roster be refused?** Each of these is taken as typed,
+  and can change the verdict: `limit 80` for 8.0, a class of `1 .5` (read as 1.0), and `female`
+  without its + (read as a name, since Junior could be one).
+- **Is `#word` a comment?** No, so that `Match #3` can be a title. But then a player typed as
+  `Jo #not +female this year` gets the allowance. A player's line could refuse such a word.
 
 ## Rules that must always hold
 1. Every lineup that played over its limit is reported, and no other is. Points are exact halves.
@@ -48,6 +55,6 @@ SPEC.md is a short brief, so these were decided here. The owner may want them ot
 - A mistake in a corrected or inserted line is reported at the line of the correction.
 - Mistakes are reported a stage at a time: corrections, unknown lines, header, teams, players,
   starting lineups, then events. Of the events that couldn't have happened, only the first is.
-- The log has to be UTF-8, and its lines end with LF or CR LF. Another line break inside a line, such
-  as a lone CR, is refused, even in a comment. A correction can't mend either mistake.
+- The log has to be UTF-8, and its lines end with LF or CR LF. Another line break inside a line,
+  such as a lone CR, is refused, even in a comment. A correction can't mend either mistake.
 - Other control characters in names are printed as U+FFFD.

@@ -1,21 +1,6 @@
 # Notes
 
 ## Open questions
-SPEC.md is a short brief, so these were decided here. The owner may want them otherwise.
-
-- **What does a scorer type?** The brief gives no format. README.md defines one.
-- **What is an allowance?** It raises the team's limit for each player in the lineup who has its
-  tag. A player's different tags add up, and the header may cap the total.
-- **Where does a stoppage end?** When the clock runs or a goal is scored. So a goal typed between
-  two substitutions with the same clock splits them, and the lineup that it's credited to is judged.
-- **Can a player in the penalty box be substituted?** No: the log is refused, since the player has
-  to go on counting toward the limit. After an injury or an ejection, the scorer releases the
-  player, makes the substitution, and gives the substitute what's left of the penalty.
-- **Which rules for penalties and overtime?** The brief gives none. The other team's goal ends the
-  oldest penalty that's being served, unless it's marked `full`. Overtime without a tie is refused,
-  as it most likely means that a goal is missing.
-- **What does a lineup over the limit cost?** That's for the officials. The record reports it, and
-  its time and goals count as they were played.
 - **Can two goals have the same clock?** Yes, so a goal that's typed twice counts twice, with no
   warning. The second could be refused.
 - **Should a likely slip in the header or a roster be refused?** Each of these is taken as typed,
@@ -34,6 +19,18 @@ SPEC.md is a short brief, so these were decided here. The owner may want them ot
 7. A log that contradicts itself gets no record, and I'm told which line to look at.
 
 ## Other rules
+- A scorer types the format that README.md defines.
+- An allowance raises the team's limit for each player in the lineup who has its tag. A player's
+  different tags add up, and the header may cap the total.
+- A stoppage ends when the clock runs or a goal is scored. So a goal typed between two substitutions
+  with the same clock splits them, and the lineup that it's credited to is judged, even for 0:00.
+- A player in the penalty box can't be substituted, and goes on counting toward the limit. After an
+  injury or an ejection, the scorer releases the player, makes the substitution, and gives the
+  substitute what's left of the penalty.
+- The other team's goal ends the oldest penalty that's being served, unless it's marked `full`.
+- Overtime without a tie is refused, as it most likely means that a goal is missing.
+- What a lineup over the limit costs is for the officials. The record reports it, and its time and
+  goals count as they were played.
 - Header, roster and `start` lines hold for the whole game, wherever they're typed.
 - The lines of one stoppage are applied in the order typed, so each has to name players who are on
   or off court at that point. Only the limit waits for the end of the stoppage.

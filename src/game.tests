@@ -180,3 +180,28 @@ test "the game is rebuilt from the corrected lines" {
   expect refusal(breach + "; void 21") == "22: 6 isn't on court"
   expect refusal(breach + "; fix 22 P1 4:00 goal A 4") == "24: 4 isn't on court"
 }
+
+fn repeated(line: Int, first: Int, to_void: Int) -> Text {
+  "{line}: A already has a goal at P1 7:31, from line {first}. "
+    + "Type 'void {to_void}', or fix the clock if this is another goal"
+}
+
+test "a team's second goal at one clock is refused, whoever scored and whatever is between" {
+  first = each("goal A", "goal A 1")
+  between = each("", "P1 7:31 goal B", "P1 7:31 sub A off 4 on 7", "P1 7:31 penalty A 3")
+  second = each("P1 7:31 goal A", "P1 7:31 goal A 1", "p1 07:31 GOAL a 2")
+  script = "P1 7:31 {first}; {between}; {second}"
+  expect refusal(script) == repeated(23, 21, 23)
+  expect refusal("{script}; {each("void 21", "void 23", "fix 23 P1 7:30 goal A")}") == "no mistakes"
+}
+
+test "a goal that a correction repeats is refused, with the void that strikes it out" {
+  (script, message, void) = each(
+    ("P1 7:31 goal A; insert after 21 P1 7:31 goal A", repeated(22, 21, 22), "void 22"),
+    ("P1 7:31 goal A; insert after 20 P1 7:31 goal A", repeated(21, 22, 21), "void 21"),
+    ("P1 7:31 goal A; P1 7:31 goal B; fix 22 P1 7:31 goal A", repeated(23, 21, 22), "void 22"),
+    ("P1 7:40 goal A; P1 7:31 goal A; fix 21 P1 7:31 goal A", repeated(22, 23, 22), "void 22"),
+  )
+  expect refusal(script) == message
+  expect lineups(game_of("{script}; {void}").home) == ["1 2 3 4: 0:29 1-0"]
+}

@@ -72,3 +72,96 @@ test "a reader that goes away ends the tool with 141" with scenarios {
     expect process.wait_for_exit(1m) == 141
   })
 }
+
+// The first 14 lines of a log. Team A starts with 8.5 points, which is over the limit.
+const over_by_half = """
+  limit 8.0
+  allowance female 0.5
+  team A
+  player A 1 1.5 Jo
+  player A 2 2.0
+  player A 3 2.0
+  player A 4 3.0
+  start A 1 2 3 4
+  team B
+  player B 1 2.0
+  player B 2 2.0
+  player B 3 2.0
+  player B 4 2.0
+  start B 1 2 3 4
+
+  """
+
+fn refused(message: Str) -> CommandResult {
+  CommandResult { exit_code: 2, stderr: "scorelog: {message}\n" }
+}
+
+test "a goal that's typed twice is refused" with scenarios {
+  input = over_by_half + "P1 7:31 goal A 4\nP1 7:31 penalty B 2\nP1 7:31 goal a 3\nP4 0:00 end\n"
+  with_tool(() => {
+    expect run_command("", input: input) == refused(
+      "line 17: A already has a goal at P1 7:31, from line 15. "
+        + "Type 'void 17', or fix the clock if this is another goal"
+    )
+  })
+}
+
+const five_goals_record = """
+  A 4, B 1
+  Final, 32:00 played
+
+  Team  P1  P2  P3  P4
+  A      2   2   0   0
+  B      1   0   0   0
+
+  == Limit: 8.0 plus allowances ==
+  These lineups played OVER the limit:
+  Team  From     Lineup   Points  Allowed   Time  For  Against  +/-
+  A     P1 8:00  1 2 3 4     8.5      8.0  32:00    4        1   +3
+
+  == A: lineups ==
+  Lineup   Points  Allowed   Time  For  Against  +/-
+  1 2 3 4     8.5      8.0  32:00    4        1   +3  OVER
+  Total                     32:00    4        1   +3
+
+  == A: players ==
+  No.  Name  Class  Allowance   Time  In box  Goals  +/-
+    1  Jo      1.5             32:00              0   +3
+    2          2.0             32:00              1   +3
+    3          2.0             32:00              0   +3
+    4          3.0             32:00              2   +3
+
+  == B: lineups ==
+  Lineup   Points  Allowed   Time  For  Against  +/-
+  1 2 3 4     8.0      8.0  32:00    1        4   -3
+  Total                     32:00    1        4   -3
+
+  == B: players ==
+  No.  Name  Class  Allowance   Time  In box  Goals  +/-
+    1          2.0             32:00              1   -3
+    2          2.0             32:00              0   -3
+    3          2.0             32:00              0   -3
+    4          2.0             32:00              0   -3
+
+  == Play by play ==
+  P1  7:31  1-0  goal A 4
+  P1  7:31  1-1  goal B 1
+  P1  0:00  2-1  goal A
+  P2  8:00  3-1  goal A 2
+  P2  7:31  4-1  goal A 4
+  P4  0:00  4-1  end
+
+  == Corrections ==
+  Line 17 voided line 16, 'P1 7:31 goal A 4'
+
+  """
+
+test "a goal isn't repeated by a voided one, the other team's or another period's" with scenarios {
+  input = over_by_half
+    + "P1 7:31 goal A 4\nP1 7:31 goal A 4\nvoid 16\nP1 7:31 goal B 1\nP1 0:00 goal A\n"
+    + "P2 8:00 goal A 2\nP2 7:31 goal A 4\nP4 0:00 end\n"
+  with_tool(() => {
+    expect run_command("", input: input)
+      == CommandResult { exit_code: 1, stdout: five_goals_record }
+  })
+}

@@ -54,6 +54,17 @@ pub fn replay(log: Log) -> Game {
       and result.away.total.scored == log.events.count(event => event.action is :goal(:away, _))
   }
 
+  // Of the goals that make up a team's score, no two have the same period and clock.
+  claim if succeeds {
+    every later, b in log.events {
+      every a in log.events[..later] {
+        if a.action is :goal(one, _) and b.action is :goal(other, _) and one == other {
+          a.stamp.period != b.stamp.period or a.stamp.clock != b.stamp.clock
+        }
+      }
+    }
+  }
+
   claim if succeeds and log.events.last() is some(last) {
     result.seconds_played() == log.header.timing.elapsed(last.stamp)
   }

@@ -38,6 +38,15 @@ pub spec fn is_tied(log: Log, at: Int) -> Bool {
       == log.events[..at].count(event => event.action is :goal(:away, _))
 }
 
+pub spec fn has_scored_at(log: Log, side: Side, when: Stamp, at: Int) -> Bool {
+  any earlier in 0..at {
+    log.events.get(earlier) is some(event)
+      and event.stamp == when
+      and event.action is :goal(by, _)
+      and by == side
+  }
+}
+
 // Whether this event could have happened after the ones before it.
 pub spec fn is_possible(log: Log, at: Int) -> Bool {
   opaque
@@ -46,6 +55,7 @@ pub spec fn is_possible(log: Log, at: Int) -> Bool {
     and can_reach(log.header.timing, stamp(log, at), event.stamp, is_tied(log, at))
     and allows(after_clock(team(log, :home, at), gap(log, at)), :home, event.action)
     and allows(after_clock(team(log, :away, at), gap(log, at)), :away, event.action)
+    and not (event.action is :goal(by, _) and has_scored_at(log, by, event.stamp, at))
 }
 
 pub spec fn is_possible_until(log: Log, end: Int) -> Bool {

@@ -34,6 +34,7 @@ data ModelTeam {
   box: List<Sentence> = [],
   plays: List<Play> = [],
   goals_by_period: List<Int> = [0],
+  scored_at: List<Text> = [],
 }
 
 data Model {
@@ -224,6 +225,7 @@ fn Model.tick(edit self) {
 fn Model.goal(edit self, side: Int, scorer: Int?) {
   if scorer is some(number) { @teams[side].players[number].goals += 1 }
   @teams[side].goals_by_period[@period - 1] += 1
+  @teams[side].scored_at.push(@stamp())
   @teams[side].note(0, 1, 0)
   @write("goal {@teams[side].code}{if scorer is some(number) { " {number}" } else { "" }}")
   edit other = @teams[1 - side]
@@ -265,11 +267,12 @@ fn Model.step(edit self, edit rng: random.Rng) {
   other = rng.below(squad_size)
   is_on = @teams[side].on_court.has(number)
   is_boxed = @teams[side].is_boxed(number)
+  has_scored = @teams[side].scored_at.has(@stamp())
   match rng.below(12) {
     0 => @tick()
     1 | 2 => for _ in 0..rng.below(40) { @tick() }
-    3 | 4 if is_on and not is_boxed => @goal(side, number)
-    3 if @teams[side].can_score() => @goal(side, none)
+    3 | 4 if is_on and not is_boxed and not has_scored => @goal(side, number)
+    3 if @teams[side].can_score() and not has_scored => @goal(side, none)
     5..=8 => @substitute(side, edit rng)
     9 | 10 if is_on => {
       @teams[side].box.push(Sentence {
@@ -416,13 +419,17 @@ test "the record agrees with a game that's played second by second" (seed: u64) 
 }
 
 // Any action at all by this team, and whether it could happen now.
-fn ModelTeam.any_action(self, edit rng: random.Rng) -> (Text, Bool) {
+fn ModelTeam.any_action(self, now: Text, edit rng: random.Rng) -> (Text, Bool) {
   number = rng.below(squad_size)
+  has_scored = @scored_at.has(now)
   match rng.below(7) {
-    0 => ("goal {@code} {number}", @on_court.has(number) and not @is_boxed(number))
+    0 => (
+      "goal {@code} {number}",
+      @on_court.has(number) and not @is_boxed(number) and not has_scored,
+    )
     1 => ("penalty {@code} {number}", @on_court.has(number))
     2 => ("release {@code} {number}", @is_boxed(number))
-    3 => ("goal {@code}", @can_score())
+    3 => ("goal {@code}", @can_score() and not has_scored)
     else => {
       count = 1 + rng.below(3)
       off = mostly_from(@on_court, count, edit rng)
@@ -461,7 +468,7 @@ fn any_event(take model: Model, edit rng: random.Rng) -> (Text, Bool) {
     2 => ("{next_overtime} 0:00 end", is_tied and not model.has_ended)
     else => {
       for _ in 0..rng.below(3) * rng.below(30) { model.tick() }
-      (action, is_possible) = model.teams[rng.below(2)].any_action(edit rng)
+      (action, is_possible) = model.teams[rng.below(2)].any_action(model.stamp(), edit rng)
       ("{model.stamp()} {action}", is_possible and not model.has_ended)
     }
   }

@@ -1,8 +1,6 @@
 # Notes
 
 ## Open questions
-- **Can two goals have the same clock?** Yes, so a goal that's typed twice counts twice, with no
-  warning. The second could be refused.
 - **Should a likely slip in the header or a roster be refused?** Each of these is taken as typed,
   and can change the verdict: `limit 80` for 8.0, a class of `1 .5` (read as 1.0), and `female`
   without its + (read as a name, since Junior could be one).
@@ -17,6 +15,7 @@
 5. Every goal is credited to exactly one lineup of each team, so the balances add up to the score.
 6. A corrected log gives the same game as one that was typed right the first time.
 7. A log that contradicts itself gets no record, and I'm told which line to look at.
+8. No record credits a team with two goals at the same period and clock.
 
 ## Other rules
 - A scorer types the format that README.md defines.

@@ -230,3 +230,10 @@ pub fn apply(typed: [Line], corrections: [Correction]) -> List<Line> {
 
   corrected
 }
+
+// The line to void, to strike out the corrected line with this number. Voiding a fix would only
+// bring back what it replaced.
+pub fn line_to_void(number: Int, in_effect: [Correction]) -> Int {
+  fix = in_effect.first_where(found => found.line == number and found.change is :fix(_))
+  fix?.target else number
+}

@@ -1,5 +1,6 @@
 // Rebuilds the game from its events, and refuses an event that couldn't have happened.
 import ./clock { Stamp, Timing }
+import ./corrections
 import ./court { Court }
 import ./court_rules { after_action, after_clock, allows, can_reach }
 import ./events { Event }
@@ -78,6 +79,7 @@ pub fn replay(log: Log) -> Game {
     now,
   }
 
+  var goal_lines = Map<(Side, Stamp), Int>()
   for at, event in log.events {
     invariant game.follows(log, at) and history.is_possible_until(log, at)
     invariant history.runs_forward(log, at)
@@ -85,11 +87,28 @@ pub fn replay(log: Log) -> Game {
       == log.events[..at].count(done => done.action is :goal(:away, _))
     invariant game.home.total.scored
       == log.events[..at].count(done => done.action is :goal(:home, _))
+    invariant every side: Side, stamp: Stamp {
+      goal_lines.has((side, stamp)) == history.has_scored_at(log, side, stamp, at)
+    }
 
     game.apply(event) catch problem { fail lines.mistake_at(event.line, problem.message) }
+    if event.action is :goal(side, _) {
+      if goal_lines.get((side, event.stamp)) is some(first) {
+        fail lines.mistake_at(event.line, repeated_goal(log, side, event, first))
+      }
+
+      goal_lines[(side, event.stamp)] = event.line
+    }
   }
 
   game
+}
+
+fn repeated_goal(log: Log, side: Side, goal: Event, first_line: Int) -> Text {
+  stamp = log.header.timing.stamp_text(goal.stamp)
+  "{log.teams.on(side).code} already has a goal at {stamp}, from line {first_line}. "
+    + "Type 'void {corrections.line_to_void(goal.line, log.corrections)}', "
+    + "or fix the clock if this is another goal"
 }
 
 // A lineup is listed if it played, with the time and the goals from when it was on court.

@@ -56,3 +56,14 @@ test "a tag in another case isn't another tag" {
   expect refusal("limit 8\nallowance élite 0.5\nallowance Élite 0.5")
     == "3: 'élite' already has an allowance for some of these classes"
 }
+
+test "numbers that are too high are reported with the header's other mistakes" {
+  text = "limit 80\ncap 105\novertime 3\nallowance a 5\nallowance b 0.5 for 0.5-15"
+  expect refusal(text).lines() == [
+    "1: expected a limit of at most 18.0, such as 8.0, but found '80'",
+    "2: expected a cap of at most 18.0, such as 9.5, but found '105'",
+    "3: expected a length of time, such as 3:00, but found '3'",
+    "4: expected an allowance of at most 2.0, such as 0.5, but found '5'",
+    "5: expected classes of at most 4.5, such as 0.5-1.5, but found '0.5-15'",
+  ]
+}

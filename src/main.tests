@@ -165,3 +165,17 @@ test "a goal isn't repeated by a voided one, the other team's or another period'
       == CommandResult { exit_code: 1, stdout: five_goals_record }
   })
 }
+
+const one_goal = over_by_half + "P1 7:31 goal A 4\nP4 0:00 end\n"
+
+test "a number that has lost its decimal point is refused" with scenarios {
+  tagged = one_goal.replace("female 0.5", "female 0.5 for 0.5-1.5").replace("Jo", "Jo +female")
+  with_tool(() => {
+    expect run_command("", input: one_goal.replace("limit 8.0", "limit 80"))
+      == refused("line 1: expected a limit of at most 18.0, such as 8.0, but found '80'")
+    expect run_command("", input: tagged + "fix 2 allowance female 2.5 for 0.5-1.5\n")
+      == refused("line 17: expected an allowance of at most 2.0, such as 0.5, but found '2.5'")
+    expect run_command("", input: one_goal.replace("1.5 Jo", "15 Jo"))
+      == refused("line 4: expected a class of at most 4.5, such as 1.5, but found '15'")
+  })
+}

@@ -104,3 +104,13 @@ test "the play by play is the corrected log, and the corrections in effect are l
     "Line 28 inserted 'P1 5:00 sub A off 1 2 on 5 none' after line 23",
   ]
 }
+
+test "the bounds are on each number as it's typed, and not on sums" {
+  record = record_of(
+    "fix 1 limit 18.0; fix 2 allowance female 2.0; allowance junior 2.0; "
+      + ["4 player A 1", "5 player A 2", "6 player A 3", "7 player A 4"]
+        .map(player => "fix {player} 4.5 +female +junior")
+        .join("; ")
+  )
+  expect section_of(record, "On court now")[1] == "A     1 2 3 4    18.0     34.0"
+}

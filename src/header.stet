@@ -2,7 +2,7 @@
 import unicode
 import ./clock { Timing }
 import ./lines { Line, Problem, Words }
-import ./points { HalfPoints }
+import ./points { AllowanceAmount, Class, HalfPoints, TeamLimit }
 
 pub const keywords: List<Text> = [
   "game", "periods", "overtime", "penalty", "limit", "cap", "allowance",
@@ -12,13 +12,13 @@ pub const keywords: List<Text> = [
 // highest.
 pub data Allowance {
   tag: Text,
-  amount: HalfPoints,
-  lowest: HalfPoints = 0,
-  highest: HalfPoints = points.most,
+  amount: AllowanceAmount,
+  lowest: Class = 0,
+  highest: Class = points.highest_class,
 }
 
 // `cap` is the most that allowances can raise `base` to.
-pub data Limit { base: HalfPoints, cap: HalfPoints? = none }
+pub data Limit { base: TeamLimit, cap: TeamLimit? = none }
 
 pub data Header {
   title: Text = "",
@@ -137,7 +137,7 @@ fn Allowance.overlaps(self, other: Allowance) -> Bool {
 }
 
 // The half points that a player with this class and these tags adds to the limit.
-pub fn Header.allowance_for(self, class: HalfPoints, tags: [Text]) -> Size {
+pub fn Header.allowance_for(self, class: Class, tags: [Text]) -> Size {
   proved require are_distinct(@allowances)
 
   // Each tag counts once, however often it's typed, and for one allowance at most.

@@ -1,12 +1,12 @@
 // The players that a team has on court, and whether they fit under the limit.
 import ./header { Limit }
 import ./lines { Problem }
-import ./points { HalfPoints }
+import ./points { Class }
 
 pub const places = 4
 
 // `allowance` is the half points that this player adds to the team's limit.
-pub data Player { number: Int, class: HalfPoints, allowance: Size = 0 }
+pub data Player { number: Int, class: Class, allowance: Size = 0 }
 
 // Includes anyone who is in the penalty box. The players are in order of number, so two lineups
 // of the same players are equal.

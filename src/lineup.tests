@@ -1,5 +1,5 @@
 // Takes each player's class and allowance, and numbers the players from 0.
-fn lineup_of(values: [(HalfPoints, Size)]) -> Lineup {
+fn lineup_of(values: [(Class, Size)]) -> Lineup {
   var lineup = Lineup.empty()
   for at, (class, allowance) in values { lineup.add(Player { number: at, class, allowance }) }
   lineup

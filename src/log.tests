@@ -47,3 +47,31 @@ test "a goal can't hide in a comment or a name, behind a line break that isn't L
   expect refusal("{before}{each("\r", "\u{2028}")}P1 7:00 goal A")
     == "21: there's a line break inside this line: only LF or CR LF can end one"
 }
+
+test "a number is read up to its bound, and above that is refused until it's corrected" {
+  (line, bound) = each(
+    ("limit _", 18.0),
+    ("cap _", 18.0),
+    ("allowance junior _", 2.0),
+    ("allowance junior 0.5 for _", 4.5),
+    ("allowance junior 0.5 for 0-_", 4.5),
+    ("allowance junior 0.5 for _-_", 4.5),
+    ("player A 9 _ Jo", 4.5),
+  )
+  others = opening.replace("limit 8.0", if line.starts_with("limit") { "" } else { "limit 0" })
+  for half_points in 0..=360 {
+    value = F64(half_points) / 2.0
+    typed = others + line.replace("_", "{value}")
+    mistakes = mistakes_of(() => read(typed))
+    if value <= bound {
+      expect mistakes == "no mistakes"
+    } else {
+      expect mistakes.starts_with("21: ") and mistakes.contains("at most {bound.to_fixed(1)},")
+      right = line.replace("_", "{bound}")
+      expect setup_of(read(typed + "\nfix 21 {right}")) == setup_of(read(others + right))
+      expect setup_of(read(typed + "\nvoid 21\n{right}")) == setup_of(read(others + right))
+    }
+  }
+}
+
+fn setup_of(log: Log) -> (Header, Teams) { (log.header, log.teams) }

@@ -1,8 +1,13 @@
 // Classification values, limits and allowances. All are counted in half points, so sums are exact.
 
 // A value as it's typed, from 0.0 to 99.5.
-pub type HalfPoints = Int where 0 <= it <= most
-pub const most = 199
+pub type HalfPoints = Int where 0 <= it <= 199
+
+// A number above its bound has most likely lost its decimal point. Sums have no bound.
+pub type Class = Int where 0 <= it <= highest_class
+pub type AllowanceAmount = Int where 0 <= it <= 4  // 2.0
+pub type TeamLimit = Int where 0 <= it <= 36       // 18.0, for a cap too
+pub const highest_class = 9                        // 4.5
 
 // Reads "3", "3.0" or "3.5". Any other fraction is refused and never rounded.
 pub fn parse(word: Str) -> HalfPoints? {

@@ -2,7 +2,7 @@
 
 ## Open questions
 - **Should a likely slip in the header or a roster be refused?** Each of these is taken as typed,
-  and can change the verdict: `limit 80` for 8.0, a class of `1 .5` (read as 1.0), and `female`
+  and can change the verdict: a class of `1 .5` (read as 1.0), and `female`
   without its + (read as a name, since Junior could be one).
 - **Is `#word` a comment?** No, so that `Match #3` can be a title. But then a player typed as
   `Jo #not +female this year` gets the allowance. A player's line could refuse such a word.
@@ -16,6 +16,7 @@
 6. A corrected log gives the same game as one that was typed right the first time.
 7. A log that contradicts itself gets no record, and I'm told which line to look at.
 8. No record credits a team with two goals at the same period and clock.
+9. No record rests on a limit or a cap above 18.0, an allowance above 2.0 or a class above 4.5.
 
 ## Other rules
 - A scorer types the format that README.md defines.
@@ -37,8 +38,8 @@
   place that was empty before the line.
 - A substitution that no play follows before `end` isn't judged.
 - A breach that's left and resumed within one stoppage is listed once.
-- Points run from 0.0 to 99.5, and classes aren't held to the usual 0.5 to 3.5. A clock shows at
-  most 99:59, and a game has at most 99 periods and 99 overtimes.
+- Points start at 0.0, even for a class. A clock shows at most 99:59, and a game has at most 99
+  periods and 99 overtimes.
 - A player's number is a whole number, so 07 is 7, and 00 is 0.
 - A +tag with no allowance in the header is refused. One whose classes leave the player out adds
   nothing. Two allowances for one tag can't share a class, and the cap can't be below the limit.

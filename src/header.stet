@@ -2,7 +2,7 @@
 import unicode
 import ./clock { Timing }
 import ./lines { Line, Problem, Words }
-import ./points { AllowanceAmount, Class, HalfPoints, TeamLimit }
+import ./points { AllowanceAmount, Class, TeamLimit }
 
 pub const keywords: List<Text> = [
   "game", "periods", "overtime", "penalty", "limit", "cap", "allowance",
@@ -100,8 +100,8 @@ fn Header.set(edit self, keyword: Str, edit words: Words) {
     }
     "overtime" => @timing.overtime_length = words.length()
     "penalty" => @penalty_length = words.length()
-    "limit" => @limit.base = words.points()
-    "cap" => @limit.cap = words.points()
+    "limit" => @limit.base = words.points("a limit of at most 18.0, such as 8.0", TeamLimit.of)
+    "cap" => @limit.cap = words.points("a cap of at most 18.0, such as 9.5", TeamLimit.of)
     "allowance" => @add_allowance(read_allowance(edit words))
     else => panic("'{keyword}' isn't a header keyword")
   }
@@ -109,15 +109,20 @@ fn Header.set(edit self, keyword: Str, edit words: Words) {
 
 fn read_allowance(edit words: Words) -> Allowance {
   tag = unicode.name_key(words.word("a tag, such as female").trim_prefix("+"))
-  amount = words.points()
+  amount = words.points("an allowance of at most 2.0, such as 0.5", AllowanceAmount.of)
   if not words.accept("for") { return Allowance { tag, amount } }
 
-  (lowest, highest) = words.value("a range of classes, such as 0.5-1.5", parse_classes)
+  (first, last) =
+    parse_classes(words.peek()) else fail words.unexpected("a range of classes, such as 0.5-1.5")
+  (lowest, highest) = words.value<(Class, Class)>(
+    "classes of at most 4.5, such as 0.5-1.5",
+    _ => (try Class.of(first), try Class.of(last)),
+  )
   Allowance { tag, amount, lowest, highest }
 }
 
 // Reads "0.5-1.5", or "2.0" for one class.
-fn parse_classes(word: Str) -> (HalfPoints, HalfPoints)? {
+fn parse_classes(word: Str) -> (Int, Int)? {
   (first, last) = word.cut('-')
   lowest = try points.parse(first)
   highest = try points.parse(last else first)

@@ -122,8 +122,10 @@ pub fn Words.value<T>(edit self, wanted: Str, parse: fn(Str) -> T?) -> T {
 
 pub fn Words.word(edit self, wanted: Str) -> Text { @value<Text>(wanted, word => copy word) }
 
-pub fn Words.points(edit self) -> points.HalfPoints {
-  @value("whole or half points, such as 2.5", points.parse)
+// Reads whole or half points. `bounded` is none for too many, and `wanted` gives that bound.
+pub fn Words.points<T>(edit self, wanted: Str, bounded: fn(Int) -> T?) -> T {
+  half_points = points.parse(@peek()) else fail @unexpected("whole or half points, such as 2.5")
+  @value(wanted, _ => bounded(half_points))
 }
 
 pub fn Words.length(edit self) -> clock.Length {

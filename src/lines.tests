@@ -13,7 +13,7 @@ test "every line's problem is reported, including words that are left over" {
   var found = List<Mistake>()
   read_each(split("LIMIT 8\nlimit\nlimit 8.2\nlimit 8 9"), (_, edit words) => {
     words.keyword("limit")
-    _ = words.points()
+    _ = words.points("a limit", points.TeamLimit.of)
   }) catch mistakes {
     found = mistakes.all
   }

@@ -1,8 +1,5 @@
 // Classification values, limits and allowances. All are counted in half points, so sums are exact.
 
-// A value as it's typed, from 0.0 to 99.5.
-pub type HalfPoints = Int where 0 <= it <= 199
-
 // A number above its bound has most likely lost its decimal point. Sums have no bound.
 pub type Class = Int where 0 <= it <= highest_class
 pub type AllowanceAmount = Int where 0 <= it <= 4  // 2.0
@@ -10,11 +7,9 @@ pub type TeamLimit = Int where 0 <= it <= 36       // 18.0, for a cap too
 pub const highest_class = 9                        // 4.5
 
 // Reads "3", "3.0" or "3.5". Any other fraction is refused and never rounded.
-pub fn parse(word: Str) -> HalfPoints? {
+pub fn parse(word: Str) -> Int? {
   (digits, fraction) = word.cut('.')
-  whole = try digits.parse_digits(10)
-  if whole > 99 { return none }
-
+  whole = try Size.of(try digits.parse_digits(10))
   match fraction else "0" {
     "0" => 2 * whole
     "5" => 2 * whole + 1
@@ -29,7 +24,8 @@ expect parse("0.5") == 1
 expect show(17) == "8.5"
 
 test "only whole and half points are read" {
-  expect parse(each("", ".5", "3.", "2.25", "2.50", "2,5", "-1", "+1", "100", "1e1")) is none
+  expect parse(each("", ".5", "3.", "2.25", "2.50", "2,5", "-1", "+1", "1e1")) is none
+  expect parse("{Int.max_value()}") is none
 }
 
 test "a value reads back as it's shown" {

@@ -3,6 +3,7 @@ import unicode
 import ./header { Header, are_distinct }
 import ./lines { Line, Problem, Words }
 import ./lineup { Lineup, Player }
+import ./points { Class }
 
 pub const keywords: List<Text> = ["team", "player", "start"]
 
@@ -90,7 +91,7 @@ fn Team.add_member(edit self, edit words: Words, header: Header) {
     fail Problem { message: "{@code} already has a number {number}" }
   }
 
-  class = words.points()
+  class = words.points("a class of at most 4.5, such as 1.5", Class.of)
   var name = List<Text>(), tags = List<Text>()
   while not words.is_done() {
     word = words.word("a name or a +tag")

@@ -179,3 +179,81 @@ test "a number that has lost its decimal point is refused" with scenarios {
       == refused("line 4: expected a class of at most 4.5, such as 1.5, but found '15'")
   })
 }
+
+test "part of a player's line isn't taken for the name" with scenarios {
+  (typed, message) = each(
+    (
+      "1 .5 Jo",
+      "a name can't begin with '.5': type the class as one word, such as 1.5, and then the name",
+    ),
+    (
+      "1.5 Jo Female",
+      "'Female' is a tag: type +Female, or if it's part of the name, spell it another way",
+    ),
+    (
+      "1.5 Jo #not +female this year",
+      "'#not' can't be in a name: for a comment, type a plain space on each side of the #",
+    ),
+  )
+  with_tool(() => {
+    expect run_command("", input: one_goal.replace("1.5 Jo", typed)) == refused("line 4: {message}")
+  })
+}
+
+const junior_record = """
+  Match #3
+  A 1, Junior Bears 0
+  Final, 32:00 played
+
+  Team  P1  P2  P3  P4
+  A      1   0   0   0
+  B      0   0   0   0
+
+  == Limit: 18.0 plus allowances, capped at 18.0 ==
+  Every lineup that played was within its limit.
+
+  == A: lineups ==
+  Lineup   Points  Allowed   Time  For  Against  +/-
+  1 2 3 4    11.5     18.0  32:00    1        0   +1
+  Total                     32:00    1        0   +1
+
+  == A: players ==
+  No.  Name               Class  Allowance   Time  In box  Goals  +/-
+    1  Junior Silva         4.5        2.0  32:00              0   +1
+    2  Juniors Silva 2nd    2.0             32:00              0   +1
+    3                       2.0             32:00              0   +1
+    4                       3.0             32:00              1   +1
+
+  == Junior Bears: lineups ==
+  Lineup   Points  Allowed   Time  For  Against  +/-
+  1 2 3 4     8.0     18.0  32:00    0        1   -1
+  Total                     32:00    0        1   -1
+
+  == Junior Bears: players ==
+  No.  Name  Class  Allowance   Time  In box  Goals  +/-
+    1          2.0             32:00              0   -1
+    2          2.0             32:00              0   -1
+    3          2.0             32:00              0   -1
+    4          2.0             32:00              0   -1
+
+  == Play by play ==
+  P1  7:31  1-0  goal A 4
+  P4  0:00  1-0  end
+
+  == Corrections ==
+  Line 19 changed line 1 from 'limit 180' to 'limit 18'
+
+  """
+
+test "numbers on their bounds, and names that only look like slips, are accepted" with scenarios {
+  input = one_goal
+      .replace("limit 8.0", "limit 180")
+      .replace("female 0.5", "junior 2.0 for 0.5-4.5")
+      .replace("1.5 Jo", "4.5 Junior Silva +junior  # not 45")
+      .replace("A 2 2.0", "A 2 2.0 Juniors Silva 2nd")
+      .replace("team B", "team B Junior Bears")
+    + "game Match #3\ncap 18.0\nfix 1 limit 18\n"
+  with_tool(() => {
+    expect run_command("", input: input) == CommandResult { stdout: junior_record }
+  })
+}

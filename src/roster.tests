@@ -77,3 +77,27 @@ test "a tag is the same in either case, and however its accents are typed" {
   )
   expect teams.home.members[2].player.allowance == 1
 }
+
+const starts = "start A 1 none none none\nstart B 1 none none none\n"
+
+test "slips in names are reported with the players' other mistakes" {
+  found = refusal(
+    two_teams + "player A 2 1 ,5\nplayer A 1 1\nplayer A 3 1 #3\nplayer A 4 15\nplayer B 2 1 female"
+  )
+  expect found.lines().map(mistake => copy mistake.cut(':').0) == ["5", "6", "7", "8", "9"]
+}
+
+test "a name may have a digit, a point, a comma or a # further in, or a tag inside a word" {
+  name = each("Jo 2nd", "J. Vogt , Jr .", "Jo#3", "Females", "Jo-female", "Junior", "٣ Jo")
+  expect teams_of(two_teams + starts + "player A 2 1.0 {name}").home.members[2]
+    == Member { player: Player { number: 2, class: 2 }, name }
+}
+
+test "a tag in a name is compared as tags are, even if its classes leave the player out" {
+  rules = header.read(lines.split("limit 8\nallowance {each("élite", "+ÉLITE")} 0.5 for 3"))
+  word = each("élite", "ÉLITE", "e\u{301}lite")
+  typed = two_teams + starts + "player A 2 1.0 Jo {word}"
+  expect mistakes_of(() => read(lines.split(typed), rules))
+    == "7: '{word}' is a tag: type +{word}, or if it's part of the name, spell it another way"
+  expect read(lines.split(typed + " +Élite"), rules).home.members[2].name == "Jo {word}"
+}

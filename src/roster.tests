@@ -1,3 +1,4 @@
+import random
 import ./helpers { mistakes_of }
 
 const two_teams = "team A Aces\nteam B\nplayer A 1 2.0\nplayer B 1 2.0\n"
@@ -100,4 +101,54 @@ test "a tag in a name is compared as tags are, even if its classes leave the pla
   expect mistakes_of(() => read(lines.split(typed), rules))
     == "7: '{word}' is a tag: type +{word}, or if it's part of the name, spell it another way"
   expect read(lines.split(typed + " +Élite"), rules).home.members[2].name == "Jo {word}"
+}
+
+fn pick(edit rng: random.Rng, choices: [Str]) -> Text { copy choices[rng.below(choices.size)] }
+
+// A player, a line that's meant to say so, and whether it has a slip: the class is split in two, a
+// tag has lost its +, or the comment's # doesn't stand alone.
+fn typed_player(edit rng: random.Rng) -> (Member, Text, Bool) {
+  splits_class = rng.below(6) == 0
+  loses_plus = rng.below(6) == 0
+  spoils_comment = rng.below(6) == 0
+  space = pick(edit rng, [" ", " ", "\t", "\u{a0}", " \u{2009}"])
+
+  whole = rng.below(5)
+  half = rng.below(2)
+  point = if splits_class { " " + pick(edit rng, [".", ",", "", ". ", "{space}."]) } else { "." }
+  name = List.filled_by(rng.below(4), _ => pick(edit rng, ["Jo", "Émile", "J.", "Females", "O'2"]))
+  var words = copy name
+  is_tagged = loses_plus or rng.below(2) == 0
+  if is_tagged {
+    tag = (if loses_plus { "" } else { "+" }) + pick(edit rng, ["female", "Female", "FEMALE"])
+    words.insert(rng.below(words.size + 1), tag)
+  }
+
+  remark = pick(edit rng, ["new", "not +female this year", "female", "3.5"])
+  comment = if spoils_comment {
+    pick(edit rng, [" #", " ##", "{space}#", " #\u{a0}", "\u{a0}# "]) + remark
+  } else {
+    pick(edit rng, ["", " #", " # {remark}"])
+  }
+
+  player = Player { number: 2, class: 2 * whole + half, allowance: if is_tagged { 1 } else { 0 } }
+  (
+    Member { player, name: name.join(" ") },
+    "player A 2 {whole}{point}{5 * half} {words.join(if loses_plus { space } else { " " })}{comment}",
+    splits_class or loses_plus or spoils_comment,
+  )
+}
+
+test "a player's line gives the player that was meant, or is refused for its slip" (seed: u64) {
+  var rng = random.new(seed)
+  for _ in 0..20 {
+    (meant, line, has_slip) = typed_player(edit rng)
+    teams = teams_of(two_teams + starts + line) catch mistakes {
+      expect (line, has_slip) == (line, true)
+      expect mistakes.all.map(mistake => mistake.line) == [some(7)]
+      continue
+    }
+
+    expect (line, teams.home.members[2]) == (line, meant)
+  }
 }

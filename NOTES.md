@@ -1,11 +1,9 @@
 # Notes
 
 ## Open questions
-- **Should a likely slip in the header or a roster be refused?** Each of these is taken as typed,
-  and can change the verdict: a class of `1 .5` (read as 1.0), and `female`
-  without its + (read as a name, since Junior could be one).
-- **Is `#word` a comment?** No, so that `Match #3` can be a title. But then a player typed as
-  `Jo #not +female this year` gets the allowance. A player's line could refuse such a word.
+- **Should a # or a tag that's stuck to other text in a name be refused?** Only a word that begins
+  with #, or is the tag alone, is refused. So `Jo# not +female this year` still gives Jo the
+  allowance, and `Jo (female)` and `Jo female,` give her none, with no warning.
 
 ## Rules that must always hold
 1. Every lineup that played over its limit is reported, and no other is. Points are exact halves.
@@ -44,6 +42,8 @@
 - A +tag with no allowance in the header is refused. One whose classes leave the player out adds
   nothing. Two allowances for one tag can't share a class, and the cap can't be below the limit.
 - A player's name can't have a + in it, since `Vogt+female` most likely means a tag.
+- In the checks on a name, any Unicode space parts words, such as a no-break space. A word that's a
+  tag is refused even if the tag's classes leave the player out.
 - A player's penalties are served one after the other, and carry over between periods. `release`
   ends them all, and is refused for a player who is already out of the box.
 - A goal with no scorer is refused if the team has nobody on court who is out of the box.

@@ -141,6 +141,8 @@ fn Allowance.overlaps(self, other: Allowance) -> Bool {
   @tag == other.tag and @lowest <= other.highest and other.lowest <= @highest
 }
 
+pub fn Header.has_tag(self, tag: Str) -> Bool { @allowances.any(allowance => allowance.tag == tag) }
+
 // The half points that a player with this class and these tags adds to the limit.
 pub fn Header.allowance_for(self, class: Class, tags: [Text]) -> Size {
   proved require are_distinct(@allowances)

@@ -105,12 +105,43 @@ fn Team.add_member(edit self, edit words: Words, header: Header) {
   }
 
   // A mistyped tag would lose an allowance, and a legal lineup would be reported.
-  if tags.first_where(tag => header.allowances.all(known => known.tag != tag)) is some(unknown) {
+  if tags.first_where(tag => not header.has_tag(tag)) is some(unknown) {
     fail Problem { message: "the header has no allowance for +{unknown}" }
   }
 
+  refuse_slips_in_name(name, tags, header)
   player = Player { number, class, allowance: header.allowance_for(class, tags) }
   @members[number] = Member { player, name: name.join(" ") }
+}
+
+// The rest of a class, a comment or a tag that was taken for the name could change the verdict.
+fn refuse_slips_in_name(name: [Text], tags: [Text], header: Header) {
+  // A no-break space parts words too, since the scorer can't tell it from a plain one.
+  parts = name.flat_map(word => unicode.words(word).map(part => copy part))
+  if parts.first() is some(first) and first.get(0) is some('0'..='9' | '.' | ',') {
+    fail Problem {
+      message: "a name can't begin with '{first}': "
+        + "type the class as one word, such as 1.5, and then the name",
+    }
+  }
+
+  if parts.first_where(part => part.starts_with("#")) is some(part) {
+    fail Problem {
+      message: "'{part}' can't be in a name: "
+        + "for a comment, type a plain space on each side of the #",
+    }
+  }
+
+  // The whole words are tried too, as a tag can have a no-break space in it.
+  for word in name + parts {
+    tag = unicode.name_key(word)
+    if header.has_tag(tag) and not tags.has(tag) {
+      fail Problem {
+        message: "'{word}' is a tag: type +{word}, "
+          + "or if it's part of the name, spell it another way",
+      }
+    }
+  }
 }
 
 fn Team.read_lineup(self, edit words: Words) -> Lineup {

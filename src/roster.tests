@@ -103,6 +103,12 @@ test "a tag in a name is compared as tags are, even if its classes leave the pla
   expect read(lines.split(typed + " +Élite"), rules).home.members[2].name == "Jo {word}"
 }
 
+test "a tag that has a no-break space in it can't pass for a name either" {
+  rules = header.read(lines.split("limit 8\nallowance under\u{a0}21 0.5"))
+  typed = lines.split(two_teams + starts + "player A 2 1.0 Jo under\u{a0}21")
+  expect mistakes_of(() => read(typed, rules)).starts_with("7: 'under\u{a0}21' is a tag")
+}
+
 fn pick(edit rng: random.Rng, choices: [Str]) -> Text { copy choices[rng.below(choices.size)] }
 
 // A player, a line that's meant to say so, and whether it has a slip: the class is split in two, a
@@ -132,9 +138,10 @@ fn typed_player(edit rng: random.Rng) -> (Member, Text, Bool) {
   }
 
   player = Player { number: 2, class: 2 * whole + half, allowance: if is_tagged { 1 } else { 0 } }
+  rest = words.join(if loses_plus { space } else { " " }) + comment
   (
     Member { player, name: name.join(" ") },
-    "player A 2 {whole}{point}{5 * half} {words.join(if loses_plus { space } else { " " })}{comment}",
+    "player A 2 {whole}{point}{5 * half} {rest}",
     splits_class or loses_plus or spoils_comment,
   )
 }

@@ -74,4 +74,13 @@ test "a number is read up to its bound, and above that is refused until it's cor
   }
 }
 
+test "a fix or a void mends a slip in a name" {
+  slip = "player A 9 {each("1 .5 Jo +female", "1.5 Jo +female #new", "1.5 Jo female")}"
+  right = "player A 9 1.5 Jo +female"
+  expect refusal(slip).starts_with("21: ")
+  expect refusal("{right}\nfix 21 {slip}").starts_with("22: ")
+  mended = opening + slip + each("\nfix 21 ", "\nvoid 21\n") + right
+  expect setup_of(read(mended)) == setup_of(read(opening + right))
+}
+
 fn setup_of(log: Log) -> (Header, Teams) { (log.header, log.teams) }

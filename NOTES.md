@@ -1,9 +1,9 @@
 # Notes
 
 ## Open questions
-- **Should a # or a tag that's stuck to other text in a name be refused?** Only a word that begins
-  with #, or is the tag alone, is refused. So `Jo# not +female this year` still gives Jo the
-  allowance, and `Jo (female)` and `Jo female,` give her none, with no warning.
+- **Should a circuit refuse a copy of a game whose record differs?** Only the same record is
+  refused. So a second scorer's log that lists the teams the other way round, or types a code in
+  another case, counts as another game. It shows only as an extra row under Games.
 
 ## Rules that must always hold
 1. Every lineup that played over its limit is reported, and no other is. Points are exact halves.
@@ -15,6 +15,10 @@
 7. A log that contradicts itself gets no record, and I'm told which line to look at.
 8. No record credits a team with two goals at the same period and clock.
 9. No record rests on a limit or a cap above 18.0, an allowance above 2.0 or a class above 4.5.
+10. Every total of a circuit is the sum of the finished games' own records, each counted once. So a
+    team's lineups add up to its playing time, and to its goals for and against in the standings.
+11. The order of a circuit's files changes no total and no place.
+12. Every breach in any game's record is in the circuit's report.
 
 ## Other rules
 - A scorer types the format that README.md defines.
@@ -55,3 +59,12 @@
 - The log has to be UTF-8, and its lines end with LF or CR LF. Another line break inside a line,
   such as a lone CR, is refused, even in a comment. A correction can't mend either mistake.
 - Other control characters in names are printed as U+FFFD.
+- In a circuit, `-` is standard input, as it is for one game.
+- A circuit's messages list every log's mistakes first. Then each repeat of a game among the other
+  logs is named, with the first file that has that game.
+- A team that no log names is shown by its code. `team ELK ELK` does give a name.
+- Under Roster differences, names are compared exactly, so a change of case is a difference.
+  Allowances are compared by what they add, and not by their tags. A log whose roster leaves the
+  player out isn't a difference, and has no row.
+- A circuit's lineups with the same time are compared place by place, so `1 2 3 none` comes after
+  `1 2 3 14`, and before `1 2 4 5`.

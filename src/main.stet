@@ -1,9 +1,13 @@
 // scorelog [FILE]
+// scorelog --circuit FILE...
 //
-// Reads a scorer's log from the file or from standard input, and prints the game record.
+// Reads a scorer's log from the file or from standard input, and prints the game record. With
+// --circuit, it reads a log for each game, and prints one report on them all.
 import cli
 import io
 import system
+import ./circuit
+import ./fixture { Fixture }
 import ./lines { Mistakes }
 import ./record
 
@@ -11,10 +15,13 @@ import ./record
 // classification limit, and prints the game record. Exits with 0 if every lineup is legal, 1 if
 // one is over the limit, 2 if the log has mistakes or can't be read, and 3 if output was lost.
 data Options {
-  file: cli.FileOrDash?,  // the log, or standard input if there's none
+  files: List<cli.FileOrDash>,  // the log, or standard input if there's none
+  circuit: Bool,                // add up a whole circuit, from one FILE for each game
 }
+  where circuit or files.size <= 1, "too many arguments for [FILE]: expected at most 1",
+    not circuit or files.size >= 1, "--circuit needs at least one FILE"
 
-Options is cli.Cli { file as "FILE" }
+Options is cli.Cli { files as "FILE" }
 
 fn read_input(file: cli.FileOrDash?) -> List<u8> {
   path = if file is some(named) { named.path() } else { none }
@@ -25,36 +32,61 @@ fn report(exit_code: u8, message: Str) -> u8 {
   io.report(exit_code, "scorelog: {system.unquoted_line(message)}")
 }
 
-fn report_mistakes(mistakes: Mistakes) -> u8 {
+fn report_mistakes(mistakes: Mistakes, prefix: Str = "") -> u8 {
   for mistake in mistakes.all {
     place = if mistake.line is some(number) { "line {number}: " } else { "" }
-    _ = report(2, place + mistake.message)
+    _ = report(2, prefix + place + mistake.message)
   }
 
   2
 }
 
+// Prints the text, and returns the exit code.
+fn finish(text: Str, is_over_limit: Bool) -> u8 {
+  io.with_stdout(add => add(text)) catch e {
+    return report(3, "the record is incomplete: {e.text()}")
+  }
+
+  if is_over_limit { 1 } else { 0 }
+}
+
+fn run_circuit(files: [cli.FileOrDash]) -> u8 {
+  var fixtures = List<Fixture>()
+  for file in files {
+    fixtures.push(fixture.read(file.text(), read_input(file))) catch e {
+      _ = match e {
+        io.Error(error) => report(2, error.unquoted())
+        Mistakes(mistakes) => report_mistakes(mistakes, "{file.text()}: ")
+      }
+    }
+  }
+
+  if fixtures.size < files.size { return 2 }
+  finish(circuit.report(fixtures), fixtures.any(game => game.is_over_limit()))
+}
+
 fn main() -> u8 {
-  // Once the input is read, all that's printed is its record, and the exit code is its verdict.
-  claim every read_input(_) returned input {
-    if record.of(input) returns made {
-      result == 3
-        or (io.printed() == made.text.bytes and result == if made.is_over_limit { 1 } else { 0 })
-    } else {
-      result == 2 and io.printed() == []
+  // Once one game is read, all that's printed is its record, and the exit code is its verdict.
+  claim if run_circuit never called {
+    every read_input(_) returned input {
+      if record.of(input) returns made {
+        result == 3
+          or (io.printed() == made.text.bytes and result == if made.is_over_limit { 1 } else { 0 })
+      } else {
+        result == 2 and io.printed() == []
+      }
     }
   }
 
   claim read_input called or cli.read<Options> failed _
   claim if read_input failed _ { result == 2 and io.printed() == [] }
   claim (result == 3) == (io.with_stdout failed _)
+  claim every cli.read<Options> returned chosen { (run_circuit called) == chosen.circuit }
 
   options = cli.read<Options>("scorelog") catch e { return cli.report(e) }
-  input = read_input(options.file) catch e { return report(2, "{e}") }
-  result = record.of(input) catch mistakes { return report_mistakes(mistakes) }
-  io.with_stdout(add => add(result.text)) catch e {
-    return report(3, "the record is incomplete: {e.text()}")
-  }
+  if options.circuit { return run_circuit(options.files) }
 
-  if result.is_over_limit { 1 } else { 0 }
+  input = read_input(options.files.first()) catch e { return report(2, "{e}") }
+  result = record.of(input) catch mistakes { return report_mistakes(mistakes) }
+  finish(result.text, result.is_over_limit)
 }

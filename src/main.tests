@@ -257,3 +257,51 @@ test "numbers on their bounds, and names that only look like slips, are accepted
     expect run_command("", input: input) == CommandResult { stdout: junior_record }
   })
 }
+
+// Runs --circuit on these files, in this order.
+fn expect_circuit(files: [(Str, [u8])], expected: CommandResult) {
+  scenarios.run(main, autostart: false, files: files, () => {
+    expect run_command("--circuit " + files.map(file => copy file.0).join(" ")) == expected
+  })
+}
+
+test "only a circuit takes several files, and it needs one" with scenarios {
+  with_tool(() => {
+    expect run_command("--circuit") == refused("--circuit needs at least one FILE (see --help)")
+    expect run_command("game.txt game.txt")
+      == refused("too many arguments for [FILE]: expected at most 1 (see --help)")
+  })
+}
+
+test "a circuit exits with 1 if any game is over the limit" with scenarios {
+  legal = fixture.read("game.txt", legal_game)
+  with_tool(() => {
+    expect run_command("--circuit game.txt") == CommandResult { stdout: circuit.report([legal]) }
+    expect run_command("--circuit - game.txt", input: one_goal) == CommandResult {
+      exit_code: 1,
+      stdout: circuit.report([fixture.read("-", one_goal), legal]),
+    }
+  })
+}
+
+test "a circuit gives the messages of every log that has mistakes, in order" with scenarios {
+  expect_circuit(
+    [("c.txt", opening + "P1 5:00 goal C\nP1 4:00 end now"), ("b.txt", one_goal), ("a.txt", "")],
+    CommandResult {
+      exit_code: 2,
+      stderr: "scorelog: c.txt: line 21: expected A or B, but found 'C'\n"
+        + "scorelog: c.txt: line 22: expected the end of the line, but found 'now'\n"
+        + "scorelog: a.txt: the header has no line such as 'limit 8.0'\n",
+    },
+  )
+}
+
+test "a circuit goes on to the other logs after one that can't be read" with scenarios {
+  with_tool(() => {
+    expect run_command("--circuit x game.txt -", input: "") == CommandResult {
+      exit_code: 2,
+      stderr: "scorelog: x: no such file or folder\n"
+        + "scorelog: -: the header has no line such as 'limit 8.0'\n",
+    }
+  })
+}

@@ -65,10 +65,10 @@ proof fn joined_has_each_part(parts: [Text], separator: Str, at: Int) {
 // Names come from the log, and may hold characters that a terminal would act on.
 fn line(text: Str) -> Text { printf.replace_control_chars(text) + "\n" }
 
-fn section(title: Str, body: Str) -> Text { line("== {title} ==") + body }
+pub fn section(title: Str, body: Str) -> Text { line("== {title} ==") + body }
 
 // `layout` has a letter for each column: L to align it left, and R to align it right.
-fn columns(layout: Str, rows: [List<Text>]) -> Text {
+pub fn columns(layout: Str, rows: [List<Text>]) -> Text {
   unicode.format_table(rows, layout.bytes.map(letter => if letter == 'R' {
     Align.right
   } else {
@@ -76,19 +76,22 @@ fn columns(layout: Str, rows: [List<Text>]) -> Text {
   }))
 }
 
-fn summary(typed: Log, played: Game) -> Text {
+pub fn status(typed: Log, played: Game) -> Text {
   timing = typed.header.timing
-  status = if not played.has_ended {
+  if not played.has_ended {
     "Unfinished at {timing.stamp_text(played.now)}"
   } else if played.now.clock > 0 or played.now.period < timing.periods {
     "Ended early at {timing.stamp_text(played.now)}"
   } else {
     "Final"
   }
+}
 
+fn summary(typed: Log, played: Game) -> Text {
   title = if typed.header.title.is_empty() { "" } else { line(typed.header.title) }
   scores = Side.all.map(side => "{typed.teams.on(side).name} {played.court(side).total.scored}")
-  title + line(scores.join(", ")) + line("{status}, {clock.show(played.seconds_played())} played")
+  time = clock.show(played.seconds_played())
+  title + line(scores.join(", ")) + line("{status(typed, played)}, {time} played")
 }
 
 fn score_by_period(typed: Log, played: Game) -> Text {
@@ -162,7 +165,9 @@ fn on_court_now(typed: Log, played: Game) -> Text {
   var rows: List<List<Text>> = [["Team"] + lineup_titles]
   for side in Side.all {
     players = played.court(side).lineup
-    rows.push([typed.teams.on(side).code] + lineup_cells(players, limit) + flag(players, limit))
+    rows.push(
+      [typed.teams.on(side).code] + lineup_cells(players, limit) + flag(players.is_over(limit))
+    )
   }
 
   section("On court now", columns("LLRR", rows))
@@ -172,7 +177,9 @@ fn on_court_now(typed: Log, played: Game) -> Text {
 fn lineups(court: Court, limit: Limit) -> Text {
   var rows: List<List<Text>> = [lineup_titles + tally_titles]
   for entry in court.by_lineup().entry_list().sorted_by(entry => -entry.value.seconds) {
-    rows.push(lineup_cells(entry.key, limit) + tally_cells(entry.value) + flag(entry.key, limit))
+    rows.push(
+      lineup_cells(entry.key, limit) + tally_cells(entry.value) + flag(entry.key.is_over(limit))
+    )
   }
 
   rows.push(["Total", "", ""] + tally_cells(court.total))
@@ -264,8 +271,8 @@ fn lineup_cells(players: Lineup, limit: Limit) -> List<Text> {
   [players.numbers(), points.show(players.points()), points.show(players.allowed(limit))]
 }
 
-fn flag(players: Lineup, limit: Limit) -> List<Text> {
-  if players.is_over(limit) { ["OVER"] } else { [] }
+pub fn flag(is_over: Bool) -> List<Text> {
+  if is_over { ["OVER"] } else { [] }
 }
 
 const tally_titles: List<Text> = ["Time", "For", "Against", "+/-"]

@@ -61,7 +61,12 @@ fn run_circuit(files: [cli.FileOrDash]) -> u8 {
     }
   }
 
-  if fixtures.size < files.size { return 2 }
+  repeats = fixture.repeats(fixtures)
+  for repeat in repeats {
+    _ = report(2, "{repeat.again}: this is the same game as {repeat.first}. Give each game once")
+  }
+
+  if fixtures.size < files.size or not repeats.is_empty() { return 2 }
   finish(circuit.report(fixtures), fixtures.any(game => game.is_over_limit()))
 }
 

@@ -305,3 +305,22 @@ test "a circuit goes on to the other logs after one that can't be read" with sce
     }
   })
 }
+
+test "each repeat of a game is named with its first file, after any mistakes" with scenarios {
+  expect_circuit(
+    [("a", one_goal), ("b", legal_game), ("c", one_goal), ("d", ""), ("e", one_goal)],
+    CommandResult {
+      exit_code: 2,
+      stderr: "scorelog: d: the header has no line such as 'limit 8.0'\n"
+        + "scorelog: c: this is the same game as a. Give each game once\n"
+        + "scorelog: e: this is the same game as a. Give each game once\n",
+    },
+  )
+}
+
+test "a file can't be given twice" with scenarios {
+  with_tool(() => {
+    expect run_command("--circuit game.txt game.txt")
+      == refused("game.txt: this is the same game as game.txt. Give each game once")
+  })
+}

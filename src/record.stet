@@ -38,6 +38,14 @@ pub fn of(input: [u8]) -> Record {
 fn text_of(typed: Log, played: Game) -> Text {
   claim result.contains(limit_check(typed, played))
 
+  text = without_corrections(typed, played)
+  if typed.corrections.is_empty() { text } else { text + "\n" + correction_list(typed.corrections) }
+}
+
+// The record, apart from its list of corrections.
+pub fn without_corrections(typed: Log, played: Game) -> Text {
+  claim result.contains(limit_check(typed, played))
+
   limit = typed.header.limit
   var sections: List<Text> = [
     summary(typed, played),
@@ -52,7 +60,6 @@ fn text_of(typed: Log, played: Game) -> Text {
   }
 
   if not typed.events.is_empty() { sections.push(play_by_play(typed)) }
-  if not typed.corrections.is_empty() { sections.push(correction_list(typed.corrections)) }
   proof joined_has_each_part(sections, "\n", 2)
   sections.join("\n")
 }

@@ -3,7 +3,11 @@ import ./fixture { Fixture }
 import ./record { columns, flag, section }
 
 pub fn report(fixtures: [Fixture]) -> Text {
-  section("Games", columns("LLRLRL", fixtures.map(game_row)))
+  sections: List<Text> = [
+    section("Games", columns("LLRLRL", fixtures.map(game_row))),
+    section("Limit", limit_check(fixtures)),
+  ]
+  sections.join("\n")
 }
 
 fn game_row(game: Fixture) -> List<Text> {
@@ -16,4 +20,22 @@ fn game_row(game: Fixture) -> List<Text> {
     record.status(game.typed, game.played),
   ]
   row + flag(game.is_over_limit())
+}
+
+fn limit_check(fixtures: [Fixture]) -> Text {
+  rows = fixtures.flat_map(game => breach_rows(game))
+  if rows.is_empty() { record.all_clear } else { breach_table(rows) }
+}
+
+fn breach_table(rows: [List<Text>]) -> Text {
+  var table: List<List<Text>> = [["Log"] + record.breach_titles]
+  table.extend(rows)
+  record.breach_notice + columns("LLLLRRRRRR", table)
+}
+
+// The rows of the game's own record, each with its file.
+fn breach_rows(game: Fixture) -> List<List<Text>> {
+  rows = record.breach_rows(game.typed.header, game.typed.teams.home.code, game.played.home)
+    + record.breach_rows(game.typed.header, game.typed.teams.away.code, game.played.away)
+  rows.map(row => [game.file] + row)
 }

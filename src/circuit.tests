@@ -24,3 +24,20 @@ test "each game has its own score, status and verdict" {
     4  A  0  B  0  Final
     """
 }
+
+test "every breach is listed by file, and then as its own record has it" {
+  both = breach + "P1 4:00 sub A off 4 on 6\nP1 3:00 sub B off 5 on 1\nP2 8:00 sub B off 1 on 5\n"
+  logs: List<Text> = [opening + breach + "P1 4:30 goal A", opening + end, opening + both + end]
+  expect section_of("Limit", logs) == """
+    These lineups played OVER the limit:
+    Log  Team  From     Lineup   Points  Allowed   Time  For  Against  +/-
+    1    B     P1 5:00  2 3 4 5     8.5      8.0   0:30    0        1   -1
+    3    A     P1 4:00  1 2 3 6     8.5      8.0  28:00    0        0    0
+    3    B     P1 5:00  2 3 4 5     8.5      8.0   2:00    0        0    0
+    3    B     P2 8:00  2 3 4 5     8.5      8.0  24:00    0        0    0
+    """
+}
+
+test "a lineup that hasn't played yet leaves the all-clear" {
+  expect section_of("Limit", [opening + breach]) == "Every lineup that played was within its limit."
+}

@@ -139,7 +139,9 @@ fn limit_check(typed: Log, played: Game) -> Text {
   limit_section(typed.header, if rows.is_empty() { all_clear } else { breach_table(rows) })
 }
 
-const all_clear = "Every lineup that played was within its limit.\n"
+pub const all_clear = "Every lineup that played was within its limit.\n"
+pub const breach_notice = "These lineups played OVER the limit:\n"
+pub const breach_titles: List<Text> = ["Team", "From"] + lineup_titles + tally_titles
 
 fn limit_section(header: Header, body: Str) -> Text {
   allowances = if header.allowances.is_empty() { "" } else { " plus allowances" }
@@ -148,12 +150,12 @@ fn limit_section(header: Header, body: Str) -> Text {
 }
 
 fn breach_table(rows: [List<Text>]) -> Text {
-  var table: List<List<Text>> = [["Team", "From"] + lineup_titles + tally_titles]
+  var table: List<List<Text>> = [breach_titles]
   table.extend(rows)
-  line("These lineups played OVER the limit:") + columns("LLLRRRRRR", table)
+  breach_notice + columns("LLLRRRRRR", table)
 }
 
-fn breach_rows(header: Header, code: Str, court: Court) -> List<List<Text>> {
+pub fn breach_rows(header: Header, code: Str, court: Court) -> List<List<Text>> {
   spec over = court.spells.filter(spell => breaks_limit(spell.lineup.players, header.limit))
   claim result.size == over.size
   claim every at, spell in over { result[at] == breach_row(header, code, spell) }

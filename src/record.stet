@@ -54,7 +54,7 @@ pub fn without_corrections(typed: Log, played: Game) -> Text {
   ]
   if not played.has_ended { sections.push(on_court_now(typed, played)) }
   for side in Side.all {
-    name = typed.teams.on(side).name
+    name = typed.teams.on(side).name()
     sections.push(section("{name}: lineups", lineups(played.court(side), limit)))
     sections.push(section("{name}: players", player_table(typed, side, played.court(side))))
   }
@@ -96,7 +96,7 @@ pub fn status(typed: Log, played: Game) -> Text {
 
 fn summary(typed: Log, played: Game) -> Text {
   title = if typed.header.title.is_empty() { "" } else { line(typed.header.title) }
-  scores = Side.all.map(side => "{typed.teams.on(side).name} {played.court(side).total.scored}")
+  scores = Side.all.map(side => "{typed.teams.on(side).name()} {played.court(side).total.scored}")
   time = clock.show(played.seconds_played())
   title + line(scores.join(", ")) + line("{status(typed, played)}, {time} played")
 }

@@ -11,10 +11,17 @@ pub data Member { player: Player, name: Text }
 
 pub data Team {
   code: Text,
-  name: Text,
+  given_name: Text,  // empty if the log gives none
   members: Map<Int, Member> = Map(),
   starters: Lineup = Lineup.empty(),
 }
+
+pub fn Team.name(self) -> Str {
+  if @given_name.is_empty() { @code } else { @given_name }
+}
+
+// A team is known by its code, in either case.
+pub fn Team.key(self) -> Text { unicode.name_key(@code) }
 
 // The home team is the one that's listed first.
 pub type Side = home | away
@@ -66,15 +73,14 @@ fn read_teams(team_lines: [Line]) -> Teams {
       fail Problem { message: "both teams have the code {code}" }
     }
 
-    name = if words.is_done() { code } else { words.phrase() }
-    teams.push(Team { code, name })
+    teams.push(Team { code, given_name: words.phrase() })
   })
 
   [home, away] = teams else fail lines.missing("a game needs two 'team' lines")
   Teams { home, away }
 }
 
-fn Team.has_code(self, code: Str) -> Bool { unicode.name_key(code) == unicode.name_key(@code) }
+fn Team.has_code(self, code: Str) -> Bool { unicode.name_key(code) == @key() }
 
 pub fn Teams.read_side(self, edit words: Words) -> Side {
   words.value<Side>("{@home.code} or {@away.code}", code => {

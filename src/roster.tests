@@ -14,7 +14,8 @@ test "roster lines are read in any order, and in either case" {
     "start a 07 none 1 none\nPLAYER a 7 3.5 Ana +Female da  Silva\nstart B 1 none none none\n"
       + two_teams
   )
-  expect teams.home.name == "Aces" and teams.away.name == "B"
+  expect teams.home.name() == "Aces" and teams.away.name() == "B"
+  expect teams.away.given_name == ""
   expect teams.home.members[7]
     == Member { player: Player { number: 7, class: 7, allowance: 1 }, name: "Ana da Silva" }
   expect teams.home.starters.numbers() == "1 7 none none"

@@ -1,13 +1,41 @@
 // Writes the report on a whole circuit.
 import ./fixture { Fixture }
-import ./record { columns, flag, section }
+import ./record { balance, columns, flag, section }
+import ./standings { Standing }
 
 pub fn report(fixtures: [Fixture]) -> Text {
+  ranked = standings.of(fixtures)
   sections: List<Text> = [
+    section("Standings", standings_table(ranked)),
     section("Games", columns("LLRLRL", fixtures.map(game_row))),
     section("Limit", limit_check(fixtures)),
   ]
   sections.join("\n")
+}
+
+fn standings_table(ranked: [Standing]) -> Text {
+  var rows: List<List<Text>> = [
+    ["Place", "Team", "Name", "Games", "Won", "Drawn", "Lost", "For", "Against", "+/-", "Points"],
+  ]
+  for standing in ranked {
+    outcomes = standing.team.finished().map(standings.outcome)
+    total = standing.team.total()
+    rows.push([
+      "{standing.place}",
+      standing.team.code(),
+      standing.team.name(),
+      "{outcomes.size}",
+      "{outcomes.count(outcome => outcome is :won)}",
+      "{outcomes.count(outcome => outcome is :drawn)}",
+      "{outcomes.count(outcome => outcome is :lost)}",
+      "{total.scored}",
+      "{total.conceded}",
+      balance(total),
+      "{standing.rank.points}",
+    ])
+  }
+
+  columns("RLLRRRRRRRR", rows)
 }
 
 fn game_row(game: Fixture) -> List<Text> {

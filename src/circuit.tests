@@ -41,3 +41,75 @@ test "every breach is listed by file, and then as its own record has it" {
 test "a lineup that hasn't played yet leaves the all-clear" {
   expect section_of("Limit", [opening + breach]) == "Every lineup that played was within its limit."
 }
+
+// A finished game with a result such as "A 2 B 1".
+fn log_of(result: Str) -> Text {
+  [home, scored, away, conceded] = result.words().list() else panic("a result has four words")
+  var log = "limit 8.0\n"
+  for (code, goals) in [(home, scored), (away, conceded)] {
+    log += "team {code}\nplayer {code} 1 2.0\nstart {code} 1 none none none\n"
+    for goal in 0..(goals.to_int() else panic("a score is a number")) {
+      log += "P{if code == home { 1 } else { 2 }} 7:{59 - goal} goal {code}\n"
+    }
+  }
+
+  log + end
+}
+
+// The places and codes in the standings, after results such as "A 2 B 1, B 0 C 0".
+fn places(results: Text) -> Text {
+  table = section_of("Standings", results.split(',').map(log_of))
+  table.lines()[1..].map(row => row.words().list()[..2].join(" ")).join(", ")
+}
+
+test "a win is 2 points and a draw 1, in any game that has an end" {
+  logs: List<Text> = [
+    opening + breach + "P1 4:00 goal B\nP1 3:00 end",
+    log_of("A 2 B 2"),
+    log_of("C 5 B 0").replace(end, ""),
+  ]
+  expect section_of("Standings", logs) == """
+    Place  Team  Name   Games  Won  Drawn  Lost  For  Against  +/-  Points
+        1  B     Bears      2    1      1     0    3        2   +1       3
+        2  A     Aces       2    0      1     1    2        3   -1       1
+        3  C     C          0    0      0     0    0        0    0       0
+    """
+}
+
+test "teams that are level go first by their points against each other" {
+  expect places("B 1 A 0, B 2 A 1, A 9 B 0, A 1 C 0") == "1 B, 2 A, 3 C"
+}
+
+test "then by goal difference against each other" {
+  expect places("B 2 A 0, A 1 B 0, A 9 C 0, B 1 C 0") == "1 B, 2 A, 3 C"
+}
+
+test "then by overall goal difference, and then by overall goals scored" {
+  expect places("A 9 C 8, B 2 C 0") == "1 B, 2 A, 3 C"
+  expect places("A 1 C 0, B 2 C 1") == "1 B, 2 A, 3 C"
+}
+
+test "the list doesn't start again for teams that are left level" {
+  // Among the three, B and C are both on -1. B beat C, but C has scored more.
+  expect places("A 3 B 0, B 2 C 0, C 5 A 4") == "1 A, 2 C, 3 B"
+}
+
+test "teams that are left level share a place, in order of code, ignoring case" {
+  expect places("Z 1 C 0, Z 1 b 0, Z 2 A 0") == "1 Z, 2 b, 2 C, 4 A"
+}
+
+test "a code and a name are as in the first file that gives one" {
+  logs = [
+    log_of("élk 1 b 0"),
+    log_of("B 0 ÉLK 2").replace("team ÉLK", "team ÉLK Elks").replace("team B", "team B B"),
+    log_of("Élk 3 B 0").replace("team Élk", "team Élk Moose").replace("team B", "team B Bears"),
+    log_of("c 0 élk 1"),
+    log_of("C 0 élk 2"),
+  ]
+  expect section_of("Standings", logs) == """
+    Place  Team  Name  Games  Won  Drawn  Lost  For  Against  +/-  Points
+        1  élk   Elks      5    5      0     0    9        0   +9      10
+        2  c     c         2    0      0     2    0        3   -3       0
+        3  b     B         3    0      0     3    0        6   -6       0
+    """
+}

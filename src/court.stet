@@ -18,6 +18,8 @@ pub fn Tally.plus(self, other: Tally) -> Tally {
   }
 }
 
+pub fn Tally.difference(self) -> Int { @scored - @conceded }
+
 // Some time has passed or a goal was scored.
 spec fn is_play(tally: Tally) -> Bool {
   tally.seconds >= 0

@@ -290,7 +290,7 @@ fn tally_cells(tally: Tally) -> List<Text> {
   [clock.show(tally.seconds), "{tally.scored}", "{tally.conceded}", balance(tally)]
 }
 
-fn balance(tally: Tally) -> Text {
-  difference = tally.scored - tally.conceded
+pub fn balance(tally: Tally) -> Text {
+  difference = tally.difference()
   if difference > 0 { "+{difference}" } else { "{difference}" }
 }

@@ -1,0 +1,47 @@
+// One team of a circuit, and its games added up.
+import ./court { Court, Tally }
+import ./fixture { Fixture }
+import ./roster { Side, Team }
+
+// One team's part in one game.
+pub data Appearance { game: read Fixture, side: Side }
+
+pub fn Appearance.team(self) -> read Team { @game.typed.teams.on(@side) }
+
+pub fn Appearance.opponent(self) -> read Team {
+  if @side is :home { @game.typed.teams.away } else { @game.typed.teams.home }
+}
+
+pub fn Appearance.court(self) -> read Court { @game.played.court(@side) }
+
+// `appearances` has all of the team's games, finished or not, in the order of the files.
+pub data Entrant { key: Text, appearances: List<Appearance> } where appearances.size > 0
+
+// Every team that's in any log.
+pub fn all_in(fixtures: [Fixture]) -> List<Entrant> {
+  var all = List<Appearance>()
+  for game in fixtures {
+    all.push(Appearance { game, side: :home })
+    all.push(Appearance { game, side: :away })
+  }
+
+  all.group_by(part => part.team().key()).map((key, appearances) => Entrant { key, appearances })
+}
+
+pub fn Entrant.code(self) -> Text { @appearances[0].team().code }
+
+pub fn Entrant.name(self) -> Text {
+  named = @appearances.first_where(part => not part.team().given_name.is_empty())
+  if named is some(part) { part.team().given_name } else { @code() }
+}
+
+// Only a game with an `end` counts.
+pub fn Entrant.finished(self) -> List<Appearance> {
+  @appearances.filter(part => part.game.played.has_ended)
+}
+
+pub fn Entrant.total(self) -> Tally {
+  var total = Tally {}
+  for part in @finished() { total = total.plus(part.court().total) }
+  total
+}

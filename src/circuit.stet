@@ -1,15 +1,23 @@
 // Writes the report on a whole circuit.
+import ./entrant { Entrant }
 import ./fixture { Fixture }
-import ./record { balance, columns, flag, section }
+import ./lineup
+import ./lineup_totals
+import ./record { balance, columns, flag, section, tally_cells }
 import ./standings { Standing }
 
 pub fn report(fixtures: [Fixture]) -> Text {
   ranked = standings.of(fixtures)
-  sections: List<Text> = [
+  var sections: List<Text> = [
     section("Standings", standings_table(ranked)),
     section("Games", columns("LLRLRL", fixtures.map(game_row))),
     section("Limit", limit_check(fixtures)),
   ]
+  for standing in ranked {
+    team = standing.team
+    sections.push(section("{team.name()}: lineups", lineup_table(team)))
+  }
+
   sections.join("\n")
 }
 
@@ -66,4 +74,17 @@ fn breach_rows(game: Fixture) -> List<List<Text>> {
   rows = record.breach_rows(game.typed.header, game.typed.teams.home.code, game.played.home)
     + record.breach_rows(game.typed.header, game.typed.teams.away.code, game.played.away)
   rows.map(row => [game.file] + row)
+}
+
+fn lineup_table(team: Entrant) -> Text {
+  var rows: List<List<Text>> = [["Lineup", "Games"] + record.tally_titles]
+  for entry in lineup_totals.in_order(lineup_totals.of(team)) {
+    total = entry.value
+    rows.push(
+      [lineup.show(entry.key), "{total.games}"] + tally_cells(total.tally) + flag(total.is_over)
+    )
+  }
+
+  rows.push(["Total", "{team.finished().size}"] + tally_cells(team.total()))
+  columns("LRRRRR", rows)
 }

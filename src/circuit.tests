@@ -113,3 +113,40 @@ test "a code and a name are as in the first file that gives one" {
         3  b     B         3    0      0     3    0        6   -6       0
     """
 }
+
+test "the same numbers are one lineup, which is OVER if it was in a game that counts" {
+  twice = breach + "P1 4:00 goal B\nP1 4:00 sub B off 5 on 1\nP4 1:00 sub B off 1 on 5\n"
+  logs: List<Text> = [
+    opening + twice + end,
+    opening.replace("B 5 2.5", "B 5 2.0") + breach + "P1 0:00 goal A\nP1 0:00 end",
+    opening.replace("B 1 2.0", "B 1 3.0") + "P1 0:00 goal B",
+  ]
+  expect section_of("Bears: lineups", logs) == """
+    Lineup   Games   Time  For  Against  +/-
+    1 2 3 4      2  33:00    0        0    0
+    2 3 4 5      2   7:00    1        1    0  OVER
+    Total        2  40:00    1        1    0
+    """
+}
+
+test "lineups with the same time go by their numbers, with none last" {
+  log = opening + """
+    player B 10 1.0
+    P1 8:00 goal A
+    P1 8:00 sub B off 1 on 6
+    P2 8:00 sub B off 4 6 on 1 none
+    P3 8:00 sub B off none on 10
+    P4 8:00 sub B off 10 on 6
+    P4 0:00 sub B off 1 on 5
+    P4 0:00 end
+    """
+  expect section_of("Bears: lineups", [log]) == """
+    Lineup      Games   Time  For  Against  +/-
+    1 2 3 6         1   8:00    0        0    0
+    1 2 3 10        1   8:00    0        0    0
+    1 2 3 none      1   8:00    0        0    0
+    2 3 4 6         1   8:00    0        0    0
+    1 2 3 4         1   0:00    0        1   -1
+    Total           1  32:00    0        1   -1
+    """
+}

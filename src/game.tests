@@ -10,13 +10,13 @@ fn describe(numbers: Str, tally: Tally) -> Text {
 }
 
 fn lineups(court: Court) -> List<Text> {
-  court.by_lineup().map((players, tally) => describe(players.numbers(), tally))
+  court.by_lineup().map((players, tally) => describe(players.text(), tally))
 }
 
 // The home team's spells over the limit.
 fn breaches(script: Str) -> List<Text> {
   game_of(script).home.breaches(log.read(opening).header.limit).map(spell => {
-    "{Timing {}.stamp_text(spell.since)}, {describe(spell.lineup.numbers(), spell.tally)}"
+    "{Timing {}.stamp_text(spell.since)}, {describe(spell.lineup.text(), spell.tally)}"
   })
 }
 

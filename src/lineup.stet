@@ -89,9 +89,13 @@ pub fn Lineup.is_over(self, limit: Limit) -> Bool {
   @points() > @allowed(limit)
 }
 
-// The players' numbers, with "none" for each empty place.
-pub fn Lineup.numbers(self) -> Text {
-  var words = @players.map(player => "{player.number}")
+pub fn Lineup.numbers(self) -> List<Int> { @players.map(player => player.number) }
+
+pub fn Lineup.text(self) -> Text { show(@numbers()) }
+
+// A lineup's numbers, with "none" for each empty place.
+pub fn show(numbers: [Int]) -> Text {
+  var words = numbers.map(number => "{number}")
   words.grow_to(places, "none")
   words.join(" ")
 }

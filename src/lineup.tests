@@ -21,7 +21,7 @@ test "each player's allowance raises the limit, as far as the cap" {
 test "the order in which players come on doesn't matter" {
   var lineup = Lineup.empty()
   for number in [11, 2, 7] { lineup.add(Player { number, class: 1 }) }
-  expect lineup.numbers() == "2 7 11 none"
+  expect lineup.text() == "2 7 11 none"
 }
 
 test "nobody is on court twice, and there's no fifth player" {

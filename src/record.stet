@@ -277,16 +277,16 @@ fn correction_list(in_effect: [Correction]) -> Text {
 const lineup_titles: List<Text> = ["Lineup", "Points", "Allowed"]
 
 fn lineup_cells(players: Lineup, limit: Limit) -> List<Text> {
-  [players.numbers(), points.show(players.points()), points.show(players.allowed(limit))]
+  [players.text(), points.show(players.points()), points.show(players.allowed(limit))]
 }
 
 pub fn flag(is_over: Bool) -> List<Text> {
   if is_over { ["OVER"] } else { [] }
 }
 
-const tally_titles: List<Text> = ["Time", "For", "Against", "+/-"]
+pub const tally_titles: List<Text> = ["Time", "For", "Against", "+/-"]
 
-fn tally_cells(tally: Tally) -> List<Text> {
+pub fn tally_cells(tally: Tally) -> List<Text> {
   [clock.show(tally.seconds), "{tally.scored}", "{tally.conceded}", balance(tally)]
 }
 

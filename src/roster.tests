@@ -18,7 +18,7 @@ test "roster lines are read in any order, and in either case" {
   expect teams.away.given_name == ""
   expect teams.home.members[7]
     == Member { player: Player { number: 7, class: 7, allowance: 1 }, name: "Ana da Silva" }
-  expect teams.home.starters.numbers() == "1 7 none none"
+  expect teams.home.starters.text() == "1 7 none none"
 }
 
 test "there are exactly two teams" {

@@ -1,4 +1,6 @@
 // Writes the report on a whole circuit.
+import ./career
+import ./clock
 import ./entrant { Entrant }
 import ./fixture { Fixture }
 import ./lineup
@@ -16,6 +18,7 @@ pub fn report(fixtures: [Fixture]) -> Text {
   for standing in ranked {
     team = standing.team
     sections.push(section("{team.name()}: lineups", lineup_table(team)))
+    sections.push(section("{team.name()}: players", player_table(team)))
   }
 
   sections.join("\n")
@@ -87,4 +90,22 @@ fn lineup_table(team: Entrant) -> Text {
 
   rows.push(["Total", "{team.finished().size}"] + tally_cells(team.total()))
   columns("LRRRRR", rows)
+}
+
+fn player_table(team: Entrant) -> Text {
+  var rows: List<List<Text>> = [["No.", "Name", "Games", "Time", "In box", "Goals", "+/-"]]
+  for player in career.all_in(team) {
+    total = player.total()
+    rows.push([
+      "{player.number}",
+      player.name(),
+      "{total.games}",
+      clock.show(total.tally.seconds),
+      record.box_cell(total.seconds_in_box),
+      "{total.goals}",
+      balance(total.tally),
+    ])
+  }
+
+  columns("RLRRRRR", rows)
 }

@@ -150,3 +150,24 @@ test "lineups with the same time go by their numbers, with none last" {
     Total           1  32:00    0        1   -1
     """
 }
+
+test "every player has a row, with the first name given and the finished games added up" {
+  logs: List<Text> = [
+    opening.replace("B 2 2.0", "B 2 2.0 Al")
+      + "player B 0 1.0\nP1 7:00 penalty B 2\nP1 6:00 goal B 1",
+    opening + "P1 8:00 goal B 1\nP1 8:00 sub B off 1 on 6\nP1 7:00 penalty B 2\n" + end,
+    opening.replace("B 2 2.0", "B 2 2.0 Bo").replace("B 3 2.0", "B 3 2.0 Cy")
+      + "P1 7:00 penalty B 2\nP1 6:50 goal A\nP1 6:00 goal B 1\n"
+      + end,
+  ]
+  expect section_of("Bears: players", logs) == """
+    No.  Name  Games   Time  In box  Goals  +/-
+      0            0   0:00              0    0
+      1            2  32:00              2   +1
+      2  Al        2  64:00    0:40      0   +1
+      3  Cy        2  64:00              0   +1
+      4            2  64:00              0   +1
+      5            0   0:00              0    0
+      6            1  32:00              0    0
+    """
+}

@@ -3,9 +3,19 @@ import ./corrections { Correction }
 import ./events { Event }
 import ./header { Header }
 import ./lines { Line }
-import ./roster { Teams }
+import ./roster { Side, Teams }
 
 pub data Log { header: Header, teams: Teams, events: List<Event>, corrections: List<Correction> }
+
+// The goals of each of this team's players who has scored.
+pub fn Log.goals_by_number(self, side: Side) -> Map<Int, Int> {
+  var goals = Map<Int, Int>()
+  for event in @events {
+    if event.action is :goal(by, some(scorer)) and by == side { goals.increment(scorer.number) }
+  }
+
+  goals
+}
 
 // Each stage needs the ones before it, so only the mistakes of the first that fails are reported.
 pub fn read(input: [u8]) -> Log {

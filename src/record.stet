@@ -196,31 +196,30 @@ fn lineups(court: Court, limit: Limit) -> Text {
 }
 
 fn player_table(typed: Log, side: Side, court: Court) -> Text {
-  var goals = Map<Int, Int>()
-  for event in typed.events {
-    if event.action is :goal(by, some(scorer)) and by == side { goals.increment(scorer.number) }
-  }
-
+  goals = typed.goals_by_number(side)
   var rows: List<List<Text>> = [
     ["No.", "Name", "Class", "Allowance", "Time", "In box", "Goals", "+/-"],
   ]
   for member in typed.teams.on(side).members.values().sorted_by(member => member.player.number) {
     player = member.player
     tally = court.tally_of(player.number)
-    in_box = court.box.seconds_served(player.number)
     rows.push([
       "{player.number}",
       member.name,
       points.show(player.class),
       if player.allowance > 0 { points.show(player.allowance) } else { "" },
       clock.show(tally.seconds),
-      if in_box > 0 { clock.show(in_box) } else { "" },
+      box_cell(court.box.seconds_served(player.number)),
       "{goals.get(player.number) else 0}",
       balance(tally),
     ])
   }
 
   columns("RLRRRRRR", rows)
+}
+
+pub fn box_cell(seconds: Int) -> Text {
+  if seconds > 0 { clock.show(seconds) } else { "" }
 }
 
 fn play_by_play(typed: Log) -> Text {

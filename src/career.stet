@@ -46,6 +46,16 @@ pub fn Career.name(self) -> Text {
   @listings.first_where(listing => not listing.member.name.is_empty())?.member.name else ""
 }
 
+// Whether any two logs disagree on the class, the allowance or a name that both give.
+pub fn Career.has_differences(self) -> Bool {
+  name = @name()
+  @listings.any(listing => {
+    listing.member.player.class != @listings[0].member.player.class
+      or listing.member.player.allowance != @listings[0].member.player.allowance
+      or (not listing.member.name.is_empty() and listing.member.name != name)
+  })
+}
+
 pub data PlayerTotal {
   games: Int = 0,
   tally: Tally = Tally {},

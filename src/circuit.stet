@@ -5,6 +5,7 @@ import ./entrant { Entrant }
 import ./fixture { Fixture }
 import ./lineup
 import ./lineup_totals
+import ./points
 import ./record { balance, columns, flag, section, tally_cells }
 import ./standings { Standing }
 
@@ -15,6 +16,11 @@ pub fn report(fixtures: [Fixture]) -> Text {
     section("Games", columns("LLRLRL", fixtures.map(game_row))),
     section("Limit", limit_check(fixtures)),
   ]
+  differences = ranked.flat_map(standing => difference_rows(standing.team))
+  if not differences.is_empty() {
+    sections.push(section("Roster differences", difference_table(differences)))
+  }
+
   for standing in ranked {
     team = standing.team
     sections.push(section("{team.name()}: lineups", lineup_table(team)))
@@ -77,6 +83,30 @@ fn breach_rows(game: Fixture) -> List<List<Text>> {
   rows = record.breach_rows(game.typed.header, game.typed.teams.home.code, game.played.home)
     + record.breach_rows(game.typed.header, game.typed.teams.away.code, game.played.away)
   rows.map(row => [game.file] + row)
+}
+
+fn difference_table(rows: [List<Text>]) -> Text {
+  var table: List<List<Text>> = [["Team", "No.", "Log", "Name", "Class", "Allowance"]]
+  table.extend(rows)
+  columns("LRLLRR", table)
+}
+
+fn difference_rows(team: Entrant) -> List<List<Text>> {
+  var rows = List<List<Text>>()
+  for player in career.all_in(team).filter(player => player.has_differences()) {
+    for listing in player.listings {
+      rows.push([
+        team.code(),
+        "{player.number}",
+        listing.file,
+        listing.member.name,
+        points.show(listing.member.player.class),
+        record.allowance_cell(listing.member.player),
+      ])
+    }
+  }
+
+  rows
 }
 
 fn lineup_table(team: Entrant) -> Text {

@@ -171,3 +171,31 @@ test "every player has a row, with the first name given and the finished games a
       6            1  32:00              0    0
     """
 }
+
+test "a player whose class, allowance or name differs is listed as each log has them" {
+  logs: List<Text> = [
+    opening + "player B 10 1.0\nplayer B 9 2.5\nP1 5:00 goal B\n" + end,
+    opening.replace("+female", "") + "player B 10 1.0 Jo\n" + end,
+    opening.replace("team B", "team b") + "player B 10 1.0 JO\nplayer B 9 2.0",
+  ]
+  expect section_of("Roster differences", logs) == """
+    Team  No.  Log  Name  Class  Allowance
+    B       9  1            2.5
+    B       9  3            2.0
+    B      10  1            1.0
+    B      10  2    Jo      1.0
+    B      10  3    JO      1.0
+    A       7  1            1.0        0.5
+    A       7  2            1.0
+    A       7  3            1.0        0.5
+    """
+}
+
+test "a missing name, a missing player and a tag that's worth the same aren't differences" {
+  other = each(
+    opening.replace("B 2 2.0", "B 2 2.0 Al"),
+    opening + "player B 7 3.0",
+    opening.replace("female", "woman"),
+  )
+  expect section_of("Roster differences", [opening + end, other, opening]) == "no such section"
+}

@@ -207,7 +207,7 @@ fn player_table(typed: Log, side: Side, court: Court) -> Text {
       "{player.number}",
       member.name,
       points.show(player.class),
-      if player.allowance > 0 { points.show(player.allowance) } else { "" },
+      allowance_cell(player),
       clock.show(tally.seconds),
       box_cell(court.box.seconds_served(player.number)),
       "{goals.get(player.number) else 0}",
@@ -216,6 +216,10 @@ fn player_table(typed: Log, side: Side, court: Court) -> Text {
   }
 
   columns("RLRRRRRR", rows)
+}
+
+pub fn allowance_cell(player: Player) -> Text {
+  if player.allowance > 0 { points.show(player.allowance) } else { "" }
 }
 
 pub fn box_cell(seconds: Int) -> Text {

@@ -9,12 +9,16 @@ import ./points
 import ./record { balance, columns, flag, section, tally_cells }
 import ./standings { Standing }
 
+// Each team's code as the report shows it, by its key.
+type Codes = Map<Text, Text>
+
 pub fn report(fixtures: [Fixture]) -> Text {
   ranked = standings.of(fixtures)
+  codes = Map.of(ranked, standing => (copy standing.team.key, standing.team.code()))
   var sections: List<Text> = [
     section("Standings", standings_table(ranked)),
-    section("Games", columns("LLRLRL", fixtures.map(game_row))),
-    section("Limit", limit_check(fixtures)),
+    section("Games", columns("LLRLRL", fixtures.map(game => game_row(game, codes)))),
+    section("Limit", limit_check(fixtures, codes)),
   ]
   differences = ranked.flat_map(standing => difference_rows(standing.team))
   if not differences.is_empty() {
@@ -55,20 +59,20 @@ fn standings_table(ranked: [Standing]) -> Text {
   columns("RLLRRRRRRRR", rows)
 }
 
-fn game_row(game: Fixture) -> List<Text> {
+fn game_row(game: Fixture, codes: Codes) -> List<Text> {
   var row: List<Text> = [
     game.file,
-    game.typed.teams.home.code,
+    codes[game.typed.teams.home.key()],
     "{game.played.home.total.scored}",
-    game.typed.teams.away.code,
+    codes[game.typed.teams.away.key()],
     "{game.played.away.total.scored}",
     record.status(game.typed, game.played),
   ]
   row + flag(game.is_over_limit())
 }
 
-fn limit_check(fixtures: [Fixture]) -> Text {
-  rows = fixtures.flat_map(game => breach_rows(game))
+fn limit_check(fixtures: [Fixture], codes: Codes) -> Text {
+  rows = fixtures.flat_map(game => breach_rows(game, codes))
   if rows.is_empty() { record.all_clear } else { breach_table(rows) }
 }
 
@@ -79,9 +83,9 @@ fn breach_table(rows: [List<Text>]) -> Text {
 }
 
 // The rows of the game's own record, each with its file.
-fn breach_rows(game: Fixture) -> List<List<Text>> {
-  rows = record.breach_rows(game.typed.header, game.typed.teams.home.code, game.played.home)
-    + record.breach_rows(game.typed.header, game.typed.teams.away.code, game.played.away)
+fn breach_rows(game: Fixture, codes: Codes) -> List<List<Text>> {
+  rows = record.breach_rows(game.typed.header, codes[game.typed.teams.home.key()], game.played.home)
+    + record.breach_rows(game.typed.header, codes[game.typed.teams.away.key()], game.played.away)
   rows.map(row => [game.file] + row)
 }
 

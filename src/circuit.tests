@@ -38,6 +38,11 @@ test "every breach is listed by file, and then as its own record has it" {
     """
 }
 
+test "a breach shows its team's code as the first file has it" {
+  logs: List<Text> = [opening + end, opening.replace("team B", "team b") + breach + end]
+  expect section_of("Limit", logs).lines()[2].starts_with("2    B     P1 5:00")
+}
+
 test "a lineup that hasn't played yet leaves the all-clear" {
   expect section_of("Limit", [opening + breach]) == "Every lineup that played was within its limit."
 }

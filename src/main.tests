@@ -324,3 +324,411 @@ test "a file can't be given twice" with scenarios {
       == refused("game.txt: this is the same game as game.txt. Give each game once")
   })
 }
+
+// The rosters of the circuits below.
+const hawks = """
+  team HAW Harbour Hawks
+  player HAW 2 0.5 Tom Reid
+  player HAW 4 2.0 Kofi Mensah
+  player HAW 7 3.0 Ravi Nair
+  player HAW 9 2.0 Joel Park
+  player HAW 11 2.5 Al Silva
+  start HAW 2 4 7 11
+
+  """
+
+const owls = """
+  team OWL Valley Owls
+  player OWL 1 1.0 Sam Okoro
+  player OWL 3 2.0 Ian Ruiz
+  player OWL 6 2.0 Max Chen
+  player OWL 8 3.0 Dan Weiss
+  player OWL 14 2.5 Yuki Mori
+  start OWL 1 3 6 8
+
+  """
+
+const foxes = """
+  team FOX City Foxes
+  player FOX 1 2.0 Bo Lind
+  player FOX 2 2.0 Cy Ward
+  player FOX 3 2.0 Ed Hall
+  player FOX 4 2.0 Jo Bell
+  start FOX 1 2 3 4
+
+  """
+
+const elk = """
+  team ELK
+  player ELK 5 2.0
+  player ELK 6 2.0
+  player ELK 7 2.0
+  player ELK 8 2.0
+  start ELK 5 6 7 8
+
+  """
+
+const day1 = "limit 8.0\n"
+  + hawks
+  + owls
+  + "P1 7:31 goal HAW 7\nP1 4:12 penalty HAW 4\nP1 3:58 goal OWL 8\n"
+  + "P3 8:00 sub HAW off 4 on 9\nP4 1:00 goal HAW 9\nP4 0:00 end\n"
+
+const day2 = "limit 8.0\n"
+  + foxes
+  + hawks.replace("HAW", "haw")
+  + "P1 6:00 goal FOX 1\nP2 5:00 goal FOX 2\nP2 4:00 penalty haw 4\n"
+  + "P4 2:00 sub haw off 4 on 9\nfix 16 P2 5:00 goal haw 7\nOT1 1:10 goal haw 11\n"
+  + "OT1 0:00 end\n"
+
+const two_days_report = """
+  == Standings ==
+  Place  Team  Name           Games  Won  Drawn  Lost  For  Against  +/-  Points
+      1  HAW   Harbour Hawks      2    2      0     0    4        2   +2       4
+      2  FOX   City Foxes         1    0      0     1    1        2   -1       0
+      2  OWL   Valley Owls        1    0      0     1    1        2   -1       0
+
+  == Games ==
+  day1.txt  HAW  2  OWL  1  Final
+  day2.txt  FOX  1  HAW  2  Final
+
+  == Limit ==
+  Every lineup that played was within its limit.
+
+  == Harbour Hawks: lineups ==
+  Lineup    Games   Time  For  Against  +/-
+  2 4 7 11      2  46:00    2        2    0
+  2 7 9 11      2  21:00    2        0   +2
+  Total         2  67:00    4        2   +2
+
+  == Harbour Hawks: players ==
+  No.  Name         Games   Time  In box  Goals  +/-
+    2  Tom Reid         2  67:00              0   +2
+    4  Kofi Mensah      2  46:00    0:44      0    0
+    7  Ravi Nair        2  67:00              2   +2
+    9  Joel Park        2  21:00              1   +2
+   11  Al Silva         2  67:00              1   +2
+
+  == City Foxes: lineups ==
+  Lineup   Games   Time  For  Against  +/-
+  1 2 3 4      1  35:00    1        2   -1
+  Total        1  35:00    1        2   -1
+
+  == City Foxes: players ==
+  No.  Name     Games   Time  In box  Goals  +/-
+    1  Bo Lind      1  35:00              1   -1
+    2  Cy Ward      1  35:00              0   -1
+    3  Ed Hall      1  35:00              0   -1
+    4  Jo Bell      1  35:00              0   -1
+
+  == Valley Owls: lineups ==
+  Lineup   Games   Time  For  Against  +/-
+  1 3 6 8      1  32:00    1        2   -1
+  Total        1  32:00    1        2   -1
+
+  == Valley Owls: players ==
+  No.  Name       Games   Time  In box  Goals  +/-
+    1  Sam Okoro      1  32:00              0   -1
+    3  Ian Ruiz       1  32:00              0   -1
+    6  Max Chen       1  32:00              0   -1
+    8  Dan Weiss      1  32:00              1   -1
+   14  Yuki Mori      0   0:00              0    0
+
+  """
+
+test "a circuit adds up a team's games, with its code in either case" with scenarios {
+  expect_circuit([("day1.txt", day1), ("day2.txt", day2)], CommandResult {
+    stdout: two_days_report,
+  })
+}
+
+const round_robin_report = """
+  == Standings ==
+  Place  Team  Name           Games  Won  Drawn  Lost  For  Against  +/-  Points
+      1  OWL   Valley Owls        3    2      0     1    3        2   +1       4
+      2  HAW   Harbour Hawks      3    2      0     1    9        2   +7       4
+      3  ELK   ELK                3    1      0     2    2        7   -5       2
+      4  FOX   City Foxes         3    1      0     2    2        5   -3       2
+
+  == Games ==
+  a.txt  HAW  5  ELK  0  Final
+  b.txt  OWL  2  HAW  1  Final
+  c.txt  HAW  3  FOX  0  Final
+  d.txt  FOX  1  OWL  0  Final
+  e.txt  OWL  1  ELK  0  Final
+  f.txt  FOX  1  ELK  2  Final
+
+  == Limit ==
+  Every lineup that played was within its limit.
+
+  == Valley Owls: lineups ==
+  Lineup   Games   Time  For  Against  +/-
+  1 3 6 8      3  96:00    3        2   +1
+  Total        3  96:00    3        2   +1
+
+  == Valley Owls: players ==
+  No.  Name       Games   Time  In box  Goals  +/-
+    1  Sam Okoro      3  96:00              0   +1
+    3  Ian Ruiz       3  96:00              0   +1
+    6  Max Chen       3  96:00              0   +1
+    8  Dan Weiss      3  96:00              0   +1
+   14  Yuki Mori      0   0:00              0    0
+
+  == Harbour Hawks: lineups ==
+  Lineup    Games   Time  For  Against  +/-
+  2 4 7 11      3  96:00    9        2   +7
+  Total         3  96:00    9        2   +7
+
+  == Harbour Hawks: players ==
+  No.  Name         Games   Time  In box  Goals  +/-
+    2  Tom Reid         3  96:00              0   +7
+    4  Kofi Mensah      3  96:00              0   +7
+    7  Ravi Nair        3  96:00              0   +7
+    9  Joel Park        0   0:00              0    0
+   11  Al Silva         3  96:00              0   +7
+
+  == ELK: lineups ==
+  Lineup   Games   Time  For  Against  +/-
+  5 6 7 8      3  96:00    2        7   -5
+  Total        3  96:00    2        7   -5
+
+  == ELK: players ==
+  No.  Name  Games   Time  In box  Goals  +/-
+    5            3  96:00              0   -5
+    6            3  96:00              0   -5
+    7            3  96:00              0   -5
+    8            3  96:00              0   -5
+
+  == City Foxes: lineups ==
+  Lineup   Games   Time  For  Against  +/-
+  1 2 3 4      3  96:00    2        5   -3
+  Total        3  96:00    2        5   -3
+
+  == City Foxes: players ==
+  No.  Name     Games   Time  In box  Goals  +/-
+    1  Bo Lind      3  96:00              0   -3
+    2  Cy Ward      3  96:00              0   -3
+    3  Ed Hall      3  96:00              0   -3
+    4  Jo Bell      3  96:00              0   -3
+
+  """
+
+test "level teams are ranked by the game between them" with scenarios {
+  a = "limit 8.0\n"
+    + hawks
+    + elk
+    + "P1 7:50 goal HAW\nP1 7:40 goal HAW\nP1 7:30 goal HAW\nP1 7:20 goal HAW\n"
+    + "P1 7:10 goal HAW\nP4 0:00 end\n"
+  b = "limit 8.0\n"
+    + owls
+    + hawks
+    + "P1 7:50 goal OWL\nP1 7:40 goal OWL\nP2 7:50 goal HAW\nP4 0:00 end\n"
+  c = "limit 8.0\n"
+    + hawks
+    + foxes
+    + "P1 7:50 goal HAW\nP1 7:40 goal HAW\nP1 7:30 goal HAW\nP4 0:00 end\n"
+  d = "limit 8.0\n" + foxes + owls + "P1 7:50 goal FOX\nP4 0:00 end\n"
+  e = "limit 8.0\n" + owls + elk + "P1 7:50 goal OWL\nP4 0:00 end\n"
+  f = "limit 8.0\n"
+    + foxes
+    + elk
+    + "P1 7:50 goal FOX\nP2 7:50 goal ELK\nP2 7:40 goal ELK\nP4 0:00 end\n"
+  expect_circuit(
+    [("a.txt", a), ("b.txt", b), ("c.txt", c), ("d.txt", d), ("e.txt", e), ("f.txt", f)],
+    CommandResult { stdout: round_robin_report },
+  )
+}
+
+const breaches_report = """
+  == Standings ==
+  Place  Team  Name           Games  Won  Drawn  Lost  For  Against  +/-  Points
+      1  HAW   Harbour Hawks      2    1      0     1    1        1    0       2
+      1  OWL   Valley Owls        2    1      0     1    1        1    0       2
+      3  FOX   City Foxes         0    0      0     0    0        0    0       0
+
+  == Games ==
+  a.txt  HAW  0  OWL  1  Ended early at P3 2:00  OVER
+  b.txt  OWL  0  FOX  1  Unfinished at P1 6:30   OVER
+  c.txt  OWL  0  HAW  1  Final
+
+  == Limit ==
+  These lineups played OVER the limit:
+  Log    Team  From     Lineup    Points  Allowed  Time  For  Against  +/-
+  a.txt  OWL   P1 6:20  1 3 8 14     8.5      8.0  1:35    1        0   +1
+  b.txt  OWL   P1 7:00  1 6 8 14     8.5      8.0  0:30    0        1   -1
+
+  == Harbour Hawks: lineups ==
+  Lineup      Games   Time  For  Against  +/-
+  2 4 7 11        2  26:00    1        1    0
+  2 4 7 none      1   4:00    0        0    0
+  Total           2  30:00    1        1    0
+
+  == Harbour Hawks: players ==
+  No.  Name         Games   Time  In box  Goals  +/-
+    2  Tom Reid         2  30:00              0    0
+    4  Kofi Mensah      2  30:00              0    0
+    7  Ravi Nair        2  30:00              1    0
+    9  Joel Park        0   0:00              0    0
+   11  Al Silva         2  26:00              0    0
+
+  == Valley Owls: lineups ==
+  Lineup    Games   Time  For  Against  +/-
+  1 3 6 8       1  20:25    0        0    0
+  1 3 8 14      2   9:35    1        1    0  OVER
+  Total         2  30:00    1        1    0
+
+  == Valley Owls: players ==
+  No.  Name       Games   Time  In box  Goals  +/-
+    1  Sam Okoro      2  30:00              0    0
+    3  Ian Ruiz       2  30:00              0    0
+    6  Max Chen       1  20:25              0    0
+    8  Dan Weiss      2  30:00              0    0
+   14  Yuki Mori      2   9:35              1    0
+
+  == City Foxes: lineups ==
+  Lineup  Games  Time  For  Against  +/-
+  Total       0  0:00    0        0    0
+
+  == City Foxes: players ==
+  No.  Name     Games  Time  In box  Goals  +/-
+    1  Bo Lind      0  0:00              0    0
+    2  Cy Ward      0  0:00              0    0
+    3  Ed Hall      0  0:00              0    0
+    4  Jo Bell      0  0:00              0    0
+
+  """
+
+test "a circuit lists every breach, and counts only the finished games" with scenarios {
+  a = "limit 8.0\n"
+    + hawks
+    + owls
+    + "P1 6:20 sub OWL off 6 on 14\nP1 5:05 goal OWL 14\nP1 4:45 sub OWL off 14 on 6\n"
+    + "P3 2:00 end\n"
+  b = "limit 8.0\n" + owls + foxes + "P1 7:00 sub OWL off 3 on 14\nP1 6:30 goal FOX 4\n"
+  c = "periods 2 4:00\nlimit 8.5\n"
+    + owls
+    + hawks
+    + "P1 4:00 sub OWL off 6 on 14\nP1 3:00 goal HAW 7\nP2 4:00 sub HAW off 11 on none\n"
+    + "P2 0:00 end\n"
+  expect_circuit([("a.txt", a), ("b.txt", b), ("c.txt", c)], CommandResult {
+    exit_code: 1,
+    stdout: breaches_report,
+  })
+}
+
+const differences_report = """
+  == Standings ==
+  Place  Team  Name           Games  Won  Drawn  Lost  For  Against  +/-  Points
+      1  HAW   Harbour Hawks      2    0      2     0    3        3    0       2
+      1  OWL   Valley Owls        2    0      2     0    3        3    0       2
+
+  == Games ==
+  sat.txt  HAW  1  OWL  1  Final
+  sun.txt  OWL  2  HAW  2  Final
+
+  == Limit ==
+  Every lineup that played was within its limit.
+
+  == Roster differences ==
+  Team  No.  Log      Name       Class  Allowance
+  HAW    11  sat.txt  Al Silva     2.5
+  HAW    11  sun.txt  Al Silva     2.0
+  OWL     3  sat.txt  Ian Ruiz     2.0
+  OWL     3  sun.txt  Ivo Rossi    2.0
+  OWL    14  sat.txt  Yuki Mori    2.5        0.5
+  OWL    14  sun.txt  Yuki Mori    2.5
+
+  == Harbour Hawks: lineups ==
+  Lineup    Games   Time  For  Against  +/-
+  2 4 7 11      2  64:00    3        3    0
+  Total         2  64:00    3        3    0
+
+  == Harbour Hawks: players ==
+  No.  Name         Games   Time  In box  Goals  +/-
+    2  Tom Reid         2  64:00              0    0
+    4  Kofi Mensah      2  64:00              0    0
+    7  Ravi Nair        2  64:00              0    0
+    9  Joel Park        0   0:00              0    0
+   11  Al Silva         2  64:00              0    0
+
+  == Valley Owls: lineups ==
+  Lineup   Games   Time  For  Against  +/-
+  1 3 6 8      2  64:00    3        3    0
+  Total        2  64:00    3        3    0
+
+  == Valley Owls: players ==
+  No.  Name       Games   Time  In box  Goals  +/-
+    1  Sam Okoro      2  64:00              0    0
+    3  Ian Ruiz       2  64:00              0    0
+    6  Max Chen       2  64:00              0    0
+    8  Dan Weiss      2  64:00              0    0
+   14  Yuki Mori      0   0:00              0    0
+
+  """
+
+test "roster differences are only a notice" with scenarios {
+  sat = "limit 8.0\nallowance female 0.5\n"
+    + hawks.replace(" Tom Reid", "")
+    + owls.replace("Mori", "Mori +female")
+    + "P1 7:50 goal HAW\nP2 7:50 goal OWL\nP4 0:00 end\n"
+  sun = "limit 8.0\n"
+    + owls.replace("Ian Ruiz", "Ivo Rossi")
+    + hawks.replace("11 2.5", "11 2.0")
+    + "P1 7:50 goal OWL\nP1 7:40 goal OWL\nP2 7:50 goal HAW\nP2 7:40 goal HAW\nP4 0:00 end\n"
+  expect_circuit([("sat.txt", sat), ("sun.txt", sun)], CommandResult { stdout: differences_report })
+}
+
+const on_court_report = """
+  == Standings ==
+  Place  Team  Name         Games  Won  Drawn  Lost  For  Against  +/-  Points
+      1  ELK   ELK              0    0      0     0    0        0    0       0
+      1  OWL   Valley Owls      0    0      0     0    0        0    0       0
+
+  == Games ==
+  now.txt  OWL  0  ELK  1  Unfinished at P1 7:40  OVER
+
+  == Limit ==
+  Every lineup that played was within its limit.
+
+  == ELK: lineups ==
+  Lineup  Games  Time  For  Against  +/-
+  Total       0  0:00    0        0    0
+
+  == ELK: players ==
+  No.  Name  Games  Time  In box  Goals  +/-
+    5            0  0:00              0    0
+    6            0  0:00              0    0
+    7            0  0:00              0    0
+    8            0  0:00              0    0
+
+  == Valley Owls: lineups ==
+  Lineup  Games  Time  For  Against  +/-
+  Total       0  0:00    0        0    0
+
+  == Valley Owls: players ==
+  No.  Name       Games  Time  In box  Goals  +/-
+    1  Sam Okoro      0  0:00              0    0
+    3  Ian Ruiz       0  0:00              0    0
+    6  Max Chen       0  0:00              0    0
+    8  Dan Weiss      0  0:00              0    0
+   14  Yuki Mori      0  0:00              0    0
+
+  """
+
+test "a game is OVER for a lineup that's on court and hasn't played yet" with scenarios {
+  now = "limit 8.0\n" + owls + elk + "P1 7:40 goal ELK 5\nP1 7:40 sub OWL off 6 on 14\n"
+  expect_circuit([("now.txt", now)], CommandResult { exit_code: 1, stdout: on_court_report })
+}
+
+test "one impossible event leaves the whole circuit without a report" with scenarios {
+  b = "limit 8.0\n" + foxes + owls + "P1 7:00 goal OWL 14\nP4 0:00 end\n"
+  expect_circuit([("a.txt", day1), ("b.txt", b)], refused("b.txt: line 15: 14 isn't on court"))
+}
+
+test "a corrected copy of a game is refused" with scenarios {
+  again = day1.replace("goal HAW 7", "goal HAW 4") + "fix 16 P1 7:31 goal HAW 7\n"
+  expect_circuit(
+    [("a.txt", day1), ("b.txt", day2), ("copy.txt", again)],
+    refused("copy.txt: this is the same game as a.txt. Give each game once"),
+  )
+}

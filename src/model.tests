@@ -1,6 +1,8 @@
 // Plays random games a second at a time, as README.md describes them, and compares the record.
 // The model shares no code with the program, and counts points as floats.
 import random
+import ./circuit
+import ./fixture
 import ./helpers { mistakes_of }
 import ./record
 
@@ -149,10 +151,10 @@ fn some_of<T: Copy>(items: [T], most: Int, edit rng: random.Rng) -> List<T> {
   chosen
 }
 
-fn Model.new(edit rng: random.Rng) -> Model {
+fn Model.new(edit rng: random.Rng, codes: [Str]) -> Model {
   var teams = List<ModelTeam>(), setup = List<Text>()
   header = ModelHeader.random(edit rng, edit setup)
-  for code in ["A", "B"] {
+  for code in codes {
     var players = List<ModelPlayer>()
     for number in 0..squad_size {
       class = halves(edit rng, 1, 7)
@@ -174,7 +176,7 @@ fn Model.new(edit rng: random.Rng) -> Model {
 
 // Only the order of the teams and of the events matters, so the other lines go anywhere.
 fn Model.log(self, edit rng: random.Rng) -> List<Text> {
-  var log: List<Text> = ["team A", "team B"]
+  var log = @teams.map(team => "team {team.code}")
   log.extend(@events)
   for line in @setup { log.insert(rng.below(log.size + 1), line) }
   log
@@ -295,9 +297,9 @@ fn Model.step(edit self, edit rng: random.Rng) {
 }
 
 // An unfinished game stops at its last event, since the log doesn't show any time after that.
-fn random_game(edit rng: random.Rng) -> Model {
-  var model = Model.new(edit rng), unfinished = copy model
-  for _ in 0..rng.below(120) {
+fn random_game(edit rng: random.Rng, home: Str = "A", away: Str = "B", steps: Int = 120) -> Model {
+  var model = Model.new(edit rng, [home, away]), unfinished = copy model
+  for _ in 0..rng.below(steps) {
     model.step(edit rng)
     if model.events.size > unfinished.events.size { unfinished = model }
   }
@@ -348,18 +350,20 @@ fn ModelTeam.player_row(self, number: Int) -> Text {
     + "{player.goals} {signed(plays.sum(play => play.scored - play.conceded))}"
 }
 
-fn Model.summary(self) -> List<Text> {
-  status = if not @has_ended {
+fn Model.status(self) -> Text {
+  if not @has_ended {
     "Unfinished at {@stamp()}"
   } else if @period >= @header.periods and @clock == 0 {
     "Final"
   } else {
     "Ended early at {@stamp()}"
   }
+}
 
+fn Model.summary(self) -> List<Text> {
   var rows: List<Text> = [
     "A {@teams[0].goals()}, B {@teams[1].goals()}",
-    "{status}, {as_clock(@teams[0].plays.sum(play => play.seconds))} played",
+    "{@status()}, {as_clock(@teams[0].plays.sum(play => play.seconds))} played",
     "",
     "Team " + List.filled_by(@period, at => @period_name(at + 1)).join(" "),
   ]
@@ -554,4 +558,193 @@ test "however a line ends, the next is read or the log is refused there" (seed: 
 
     expect result == clean
   }
+}
+
+// A circuit's files are named 0, 1 and so on. Its teams go by their codes in upper case.
+data ModelCircuit { games: List<Model> }
+
+const circuit_codes: List<Text> = ["A", "B", "C", "D", "E"]
+
+// The games are short, so that many teams are level.
+fn random_circuit(edit rng: random.Rng) -> ModelCircuit {
+  var games = List<Model>()
+  for _ in 0..=rng.below(12) {
+    codes = some_of(circuit_codes, 2, edit rng)
+    away = if rng.below(2) == 0 { codes[1].lower_ascii() } else { copy codes[1] }
+    games.push(random_game(edit rng, codes[0], away, steps: 30))
+  }
+
+  ModelCircuit { games }
+}
+
+fn ModelTeam.key(self) -> Text { @code.upper_ascii() }
+
+fn ModelCircuit.shown(self, key: Str) -> Text {
+  @games.flat_map(game => game.teams.filter(team => team.key() == key))[0].code
+}
+
+// The team's side of each of its finished games against these opponents.
+fn ModelCircuit.sides(self, key: Str, opponents: [Text] = circuit_codes) -> List<ModelTeam> {
+  var sides = List<ModelTeam>()
+  for game in @games {
+    for side, team in game.teams {
+      if game.has_ended and team.key() == key and opponents.has(game.teams[1 - side].key()) {
+        sides.push(team)
+      }
+    }
+  }
+
+  sides
+}
+
+fn ModelTeam.margin(self) -> Int { @plays.sum(play => play.scored - play.conceded) }
+fn table_points(sides: [ModelTeam]) -> Int { sides.sum(side => 1 + side.margin().sign()) }
+
+// Splits the teams by each test in turn, and returns the groups that are left level, best first.
+fn ModelCircuit.groups(self) -> List<List<Text>> {
+  keys = circuit_codes.filter(key => @games.any(game => game.teams.any(team => team.key() == key)))
+  split_by([keys], key => table_points(@sides(key))).flat_map(level => {
+    var groups = split_by([level], key => table_points(@sides(key, level)))
+    groups = split_by(groups, key => @sides(key, level).sum(side => side.margin()))
+    groups = split_by(groups, key => @sides(key).sum(side => side.margin()))
+    split_by(groups, key => @sides(key).sum(side => side.goals()))
+  })
+}
+
+fn split_by(groups: [List<Text>], score: fn(Str) -> Int) -> List<List<Text>> {
+  groups.flat_map(group => group.sorted_by(key => -score(key)).group_by(key => score(key)).values())
+}
+
+fn ModelCircuit.standings(self) -> List<Text> {
+  var rows = List<Text>()
+  for group in @groups() {
+    place = rows.size + 1
+    for key in group {
+      sides = @sides(key)
+      outcomes = [1, 0, -1].map(sign => "{sides.count(side => side.margin().sign() == sign)}")
+      scored = sides.sum(side => side.goals())
+      margin = sides.sum(side => side.margin())
+      rows.push(
+        "{place} {@shown(key)} {@shown(key)} {sides.size} {outcomes.join(" ")} "
+          + "{scored} {scored - margin} {signed(margin)} {table_points(sides)}"
+      )
+    }
+  }
+
+  rows
+}
+
+fn ModelCircuit.limit_check(self) -> List<Text> {
+  var rows: List<Text> = [
+    "These lineups played OVER the limit:",
+    "Log Team From Lineup Points Allowed Time For Against +/-",
+  ]
+  for file, game in @games {
+    for team in game.teams {
+      renamed = ModelTeam { ..team, code: @shown(team.key()) }
+      rows += renamed.breach_rows().map(row => "{file} {row}")
+    }
+  }
+
+  if rows.size > 2 { rows } else { ["Every lineup that played was within its limit."] }
+}
+
+fn ModelCircuit.differences(self, key: Str) -> List<Text> {
+  var rows = List<Text>()
+  for number in 0..squad_size {
+    var listed = List<Text>(), versions = Set<Text>()
+    for file, game in @games {
+      for team in game.teams.filter(team => team.key() == key) {
+        player = team.players[number]
+        extra = if player.allowance > 0.0 { " " + player.allowance.to_fixed(1) } else { "" }
+        versions.add(player.class.to_fixed(1) + extra)
+        listed.push("{@shown(key)} {number} {file} {player.class.to_fixed(1)}{extra}")
+      }
+    }
+
+    if versions.size > 1 { rows += listed }
+  }
+
+  rows
+}
+
+fn circuit_lineups(sides: [ModelTeam]) -> List<Text> {
+  var rows = List<(Int, Text)>()
+  for numbers, plays in sides.flat_map(side => side.plays).group_by(play => copy play.numbers) {
+    games = sides.filter(side => side.plays.any(play => play.numbers == numbers))
+    places = numbers.map(number => "{number} ").join("") + "none ".repeat(4 - numbers.size)
+    flag = if games.any(side => side.is_illegal(numbers)) { " OVER" } else { "" }
+    rows.push((-plays.sum(play => play.seconds), "{places}{games.size} {totals(plays)}{flag}"))
+  }
+
+  // Every number is one digit, so the rows sort as text.
+  rows.sorted().map(row => copy row.1)
+}
+
+fn circuit_player(sides: [ModelTeam], number: Int) -> Text {
+  games = sides.count(side => side.plays.any(play => play.numbers.has(number)))
+  plays = sides.flat_map(side => side.plays.filter(play => play.numbers.has(number)))
+  in_box = sides.sum(side => side.players[number].in_box)
+  "{number} {games} {as_clock(plays.sum(play => play.seconds))} "
+    + "{if in_box > 0 { as_clock(in_box) + " " } else { "" }}"
+    + "{sides.sum(side => side.players[number].goals)} "
+    + signed(plays.sum(play => play.scored - play.conceded))
+}
+
+// Every line of the report, with single spaces.
+fn ModelCircuit.report(self) -> List<Text> {
+  var rows: List<Text> = [
+    "== Standings ==",
+    "Place Team Name Games Won Drawn Lost For Against +/- Points",
+  ]
+  rows += @standings() + ["", "== Games =="]
+  for file, game in @games {
+    score = game.teams.map(team => "{@shown(team.key())} {team.goals()}").join(" ")
+    rows.push("{file} {score} {game.status()}{if game.is_over_limit() { " OVER" } else { "" }}")
+  }
+
+  rows += ["", "== Limit =="]
+  rows += @limit_check()
+  keys = @groups().flat_map(group => group)
+  differences = keys.flat_map(key => @differences(key))
+  if not differences.is_empty() {
+    rows += ["", "== Roster differences ==", "Team No. Log Name Class Allowance"]
+    rows += differences
+  }
+
+  for key in keys {
+    sides = @sides(key)
+    rows += ["", "== {@shown(key)}: lineups ==", "Lineup Games Time For Against +/-"]
+    rows += circuit_lineups(sides)
+    rows.push("Total {sides.size} {totals(sides.flat_map(side => side.plays))}")
+    rows += ["", "== {@shown(key)}: players ==", "No. Name Games Time In box Goals +/-"]
+    rows += List.filled_by(squad_size, number => circuit_player(sides, number))
+  }
+
+  rows
+}
+
+test "a circuit's report agrees with its games, played second by second" (seed: u64) {
+  var rng = random.new(seed)
+  model = random_circuit(edit rng)
+  logs = model.games.map(game => game.log(edit rng).join("\n"))
+  text = circuit.report(List.filled_by(logs.size, file => fixture.read("{file}", logs[file])))
+  expect text.lines().map(row => row.words().list().join(" ")) == model.report()
+}
+
+// The standings, lineups and players. The first file decides the case of a code.
+fn totals_and_places(report: Str) -> List<Text> {
+  report.split_text("\n\n")
+    .filter(section => section.starts_with("== Standings") or section.lines()[0].has(':'))
+    .map(section => section.upper_ascii())
+}
+
+test "the order of a circuit's files changes no total and no place" (seed: u64) {
+  var rng = random.new(seed)
+  model = random_circuit(edit rng)
+  var fixtures = model.games.map(game => fixture.read("log", game.log(edit rng).join("\n")))
+  before = totals_and_places(circuit.report(fixtures))
+  rng.shuffle(edit fixtures)
+  expect before.size >= 5
+  expect totals_and_places(circuit.report(fixtures)) == before
 }

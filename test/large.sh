@@ -32,3 +32,7 @@ grep -qx 'A 58806, B 594' out
 grep -qx 'Final, 9898:21 played' out
 test "$(grep -c '^Total  *9898:21 ' out)" = 2
 test "$(grep -c '^Line .* changed line ' out)" = 594
+
+{ cat log; echo 'game Replay'; } > replay
+"$PROGRAM" --circuit log replay > out
+grep -qx 'Total  *2  19796:42  117612  *1188  +116424' out

@@ -35,11 +35,15 @@ expect_text out 'A 1, B 0'
 if [ -w /dev/full ]; then
   expect_exit 3 sh -c '"$PROGRAM" log > /dev/full'
   expect_text err 'the record is incomplete'
+  expect_exit 3 sh -c '"$PROGRAM" --circuit log > /dev/full'
 fi
 
 echo 'P1 4:00 sub A off 1 on 2' >> log
 expect_exit 1 "$PROGRAM" < log
 expect_text out OVER
+expect_exit 1 "$PROGRAM" --circuit log
+expect_text out 'log  A  1  B  0  Unfinished at P1 4:00  OVER'
+expect_exit 2 "$PROGRAM" --circuit - - < log
 
 echo 'P1 3:00 goal A 1' >> log
 expect_exit 2 "$PROGRAM" log

@@ -1,4 +1,5 @@
 // One team of a circuit, and its games added up.
+import ./circuit_rules { appearances_in, counted }
 import ./court { Court, Tally }
 import ./fixture { Fixture }
 import ./roster { Side, Team }
@@ -19,13 +20,30 @@ pub data Entrant { key: Text, appearances: List<Appearance> } where appearances.
 
 // Every team that's in any log.
 pub fn all_in(fixtures: [Fixture]) -> List<Entrant> {
+  claim result.all_distinct(team => team.key)
+  claim every key: Text {
+    (any team in result { team.key == key })
+      == any part in appearances_in(fixtures) { part.team().key() == key }
+  }
+
+  // Each finished game counts once for each of its teams, and for no other.
+  claim every team in result { identical(team.finished(), counted(fixtures, team.key)) }
+
   var all = List<Appearance>()
-  for game in fixtures {
+  for at, game in fixtures {
+    invariant identical(all, appearances_in(fixtures[..at]))
+
     all.push(Appearance { game, side: :home })
     all.push(Appearance { game, side: :away })
   }
 
-  all.group_by(part => part.team().key()).map((key, appearances) => Entrant { key, appearances })
+  groups = all.group_by(part => part.team().key())
+  teams = groups.map((key, appearances) => Entrant { key, appearances })
+  prove every team in teams {
+    identical(team.appearances, all.filter(part => part.team().key() == team.key))
+  }
+
+  teams
 }
 
 pub fn Entrant.code(self) -> Text { @appearances[0].team().code }
@@ -41,6 +59,10 @@ pub fn Entrant.finished(self) -> List<Appearance> {
 }
 
 pub fn Entrant.total(self) -> Tally {
+  claim result.seconds == @finished().sum(part => part.court().total.seconds)
+  claim result.scored == @finished().sum(part => part.court().total.scored)
+  claim result.conceded == @finished().sum(part => part.court().total.conceded)
+
   var total = Tally {}
   for part in @finished() { total = total.plus(part.court().total) }
   total

@@ -1,8 +1,8 @@
 // A team's lineups, added up over the games of a circuit.
-import ./court { Court, Tally }
-import ./entrant { Entrant }
+import ./court { Court, Spell, Tally }
+import ./entrant { Appearance, Entrant }
 import ./header { Limit }
-import ./lineup
+import ./lineup { breaks_limit }
 
 // `is_over` says whether it played over the limit in any of its games.
 pub data LineupTotal { games: Int = 0, tally: Tally = Tally {}, is_over: Bool = false }
@@ -10,18 +10,109 @@ pub data LineupTotal { games: Int = 0, tally: Tally = Tally {}, is_over: Bool = 
 // The key is the lineup's numbers, since its players' classes can differ from log to log.
 pub type LineupTotals = Map<List<Int>, LineupTotal>
 
+spec fn spells_of(spells: [Spell], numbers: [Int]) -> [Spell] {
+  spells.filter(spell => spell.lineup.players.map(player => player.number) == numbers)
+}
+
+spec fn total_of(totals: LineupTotals, numbers: List<Int>) -> LineupTotal {
+  totals.get(numbers) else LineupTotal {}
+}
+
+// The total is what the lineup with these numbers played in these games.
+spec fn is_sum(total: LineupTotal, parts: [Appearance], numbers: [Int]) -> Bool {
+  total.games == parts.count(part => spells_of(part.court().spells, numbers).size > 0)
+    and total.tally.seconds == parts.sum(
+      part => spells_of(part.court().spells, numbers).sum(spell => spell.tally.seconds)
+    )
+    and total.tally.scored
+      == parts.sum(part => spells_of(part.court().spells, numbers).sum(spell => spell.tally.scored))
+    and total.tally.conceded == parts.sum(
+      part => spells_of(part.court().spells, numbers).sum(spell => spell.tally.conceded)
+    )
+    and total.is_over == any part in parts {
+      any spell in spells_of(part.court().spells, numbers) {
+        breaks_limit(spell.lineup.players, part.game.typed.header.limit)
+      }
+    }
+}
+
 pub fn of(team: Entrant) -> LineupTotals {
+  claim every numbers: List<Int> { is_sum(total_of(result, numbers), team.finished(), numbers) }
+
+  // The lineups add up to the team's playing time, and to its goals for and against.
+  claim result.values().sum(total => total.tally.seconds) == team.total().seconds
+  claim result.values().sum(total => total.tally.scored) == team.total().scored
+  claim result.values().sum(total => total.tally.conceded) == team.total().conceded
+
+  parts = team.finished()
   var totals = LineupTotals()
-  for part in team.finished() {
+  for at, part in parts {
+    invariant every numbers: List<Int> { is_sum(total_of(totals, numbers), parts[..at], numbers) }
+    invariant totals.values().sum(total => total.tally.seconds)
+      == parts[..at].sum(done => done.court().total.seconds)
+    invariant totals.values().sum(total => total.tally.scored)
+      == parts[..at].sum(done => done.court().total.scored)
+    invariant totals.values().sum(total => total.tally.conceded)
+      == parts[..at].sum(done => done.court().total.conceded)
+
     add_game(edit totals, part.court(), part.game.typed.header.limit)
   }
 
   totals
 }
 
+// `now` is `was` and one more game, in which the lineup played these spells.
+spec fn has_gained(now: LineupTotal, was: LineupTotal, spells: [Spell], limit: Limit) -> Bool {
+  now.games == was.games + min(spells.size, 1)
+    and now.tally.seconds == was.tally.seconds + spells.sum(spell => spell.tally.seconds)
+    and now.tally.scored == was.tally.scored + spells.sum(spell => spell.tally.scored)
+    and now.tally.conceded == was.tally.conceded + spells.sum(spell => spell.tally.conceded)
+    and now.is_over
+      == (was.is_over or any spell in spells { breaks_limit(spell.lineup.players, limit) })
+}
+
 fn add_game(edit totals: LineupTotals, court: Court, limit: Limit) {
+  claim every key: List<Int> {
+    has_gained(
+      total_of(totals, key),
+      total_of(old totals, key),
+      spells_of(court.spells, key),
+      limit,
+    )
+  }
+
+  claim totals.values().sum(total => total.tally.seconds)
+    == (old totals).values().sum(total => total.tally.seconds) + court.total.seconds
+  claim totals.values().sum(total => total.tally.scored)
+    == (old totals).values().sum(total => total.tally.scored) + court.total.scored
+  claim totals.values().sum(total => total.tally.conceded)
+    == (old totals).values().sum(total => total.tally.conceded) + court.total.conceded
+
   var seen = Set<List<Int>>()
-  for spell in court.spells {
+  for at, spell in court.spells {
+    invariant every key: List<Int> {
+      seen.has(key) == (spells_of(court.spells[..at], key).size > 0)
+    }
+
+    invariant every key: List<Int> {
+      has_gained(
+        total_of(totals, key),
+        total_of(old totals, key),
+        spells_of(court.spells[..at], key),
+        limit,
+      )
+    }
+
+    invariant totals.values().sum(total => total.tally.seconds)
+      == (old totals).values().sum(total => total.tally.seconds)
+        + court.spells[..at].sum(done => done.tally.seconds)
+    invariant totals.values().sum(total => total.tally.scored)
+      == (old totals).values().sum(total => total.tally.scored)
+        + court.spells[..at].sum(done => done.tally.scored)
+    invariant totals.values().sum(total => total.tally.conceded)
+      == (old totals).values().sum(total => total.tally.conceded)
+        + court.spells[..at].sum(done => done.tally.conceded)
+
     numbers = spell.lineup.numbers()
     edit total = totals.get_or_insert(numbers, LineupTotal {})
     if seen.add(numbers) { total.games += 1 }

@@ -50,9 +50,15 @@ fn finish(text: Str, is_over_limit: Bool) -> u8 {
   if is_over_limit { 1 } else { 0 }
 }
 
-fn run_circuit(files: [cli.FileOrDash]) -> u8 {
+// Reports each log that has mistakes or can't be read, and returns the others.
+fn read_fixtures(files: [cli.FileOrDash]) -> List<Fixture> {
+  claim (result.size < files.size) == (read_input failed _ or fixture.read failed _)
+
   var fixtures = List<Fixture>()
-  for file in files {
+  for at, file in files {
+    invariant fixtures.size <= at
+    invariant (fixtures.size < at) == (read_input failed _ or fixture.read failed _)
+
     fixtures.push(fixture.read(file.text(), read_input(file))) catch e {
       _ = match e {
         io.Error(error) => report(2, error.unquoted())
@@ -61,6 +67,22 @@ fn run_circuit(files: [cli.FileOrDash]) -> u8 {
     }
   }
 
+  fixtures
+}
+
+fn run_circuit(files: [cli.FileOrDash]) -> u8 {
+  // There's a report just if every log is read and no game is repeated. Nothing else is printed.
+  claim any read_fixtures(_) returned games {
+    if games.size == files.size and fixture.repeats(games).is_empty() {
+      result == 3
+        or (io.printed() == circuit.report(games).bytes
+          and result == if games.any(game => game.is_over_limit()) { 1 } else { 0 })
+    } else {
+      result == 2 and io.printed() == []
+    }
+  }
+
+  fixtures = read_fixtures(files)
   repeats = fixture.repeats(fixtures)
   for repeat in repeats {
     _ = report(2, "{repeat.again}: this is the same game as {repeat.first}. Give each game once")

@@ -13,3 +13,34 @@ pub spec fn counted(fixtures: [Fixture], key: Str) -> [Appearance] {
     .filter(part => part.team().key() == key)
     .filter(part => part.game.played.has_ended)
 }
+
+pub spec fn has_team(fixtures: [Fixture], key: Str) -> Bool {
+  any part in appearances_in(fixtures) { part.team().key() == key }
+}
+
+pub spec fn difference_in(parts: [Appearance]) -> Int {
+  parts.sum(part => part.court().total.scored - part.court().total.conceded)
+}
+
+pub spec fn points_in(parts: [Appearance]) -> Int {
+  2 * parts.count(part => part.court().total.scored > part.court().total.conceded)
+    + parts.count(part => part.court().total.scored == part.court().total.conceded)
+}
+
+// This team's games against those that are level with it on points.
+pub spec fn against_level(fixtures: [Fixture], key: Str) -> [Appearance] {
+  counted(fixtures, key).filter(part => {
+    points_in(counted(fixtures, part.opponent().key())) == points_in(counted(fixtures, key))
+  })
+}
+
+// What a team is ranked by, with the most important first.
+pub spec fn merit(fixtures: [Fixture], key: Str) -> (Int, Int, Int, Int, Int) {
+  (
+    points_in(counted(fixtures, key)),
+    points_in(against_level(fixtures, key)),
+    difference_in(against_level(fixtures, key)),
+    difference_in(counted(fixtures, key)),
+    counted(fixtures, key).sum(part => part.court().total.scored),
+  )
+}

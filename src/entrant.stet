@@ -1,5 +1,5 @@
 // One team of a circuit, and its games added up.
-import ./circuit_rules { appearances_in, counted }
+import ./circuit_rules { appearances_in, counted, has_team }
 import ./court { Court, Tally }
 import ./fixture { Fixture }
 import ./roster { Side, Team }
@@ -22,8 +22,7 @@ pub data Entrant { key: Text, appearances: List<Appearance> } where appearances.
 pub fn all_in(fixtures: [Fixture]) -> List<Entrant> {
   claim result.all_distinct(team => team.key)
   claim every key: Text {
-    (any team in result { team.key == key })
-      == any part in appearances_in(fixtures) { part.team().key() == key }
+    (any team in result { team.key == key }) == has_team(fixtures, key)
   }
 
   // Each finished game counts once for each of its teams, and for no other.

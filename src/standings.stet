@@ -1,4 +1,5 @@
 // Ranks the teams of a circuit.
+import ./circuit_rules { against_level, counted, difference_in, has_team, merit, points_in }
 import ./entrant { Appearance, Entrant }
 import ./fixture { Fixture }
 
@@ -31,24 +32,65 @@ pub data Rank {
 
 pub Rank is Ordered
 
+spec fn Rank.fields(self) -> (Int, Int, Int, Int, Int) {
+  (@points, @points_against_rivals, @difference_against_rivals, @difference, @scored)
+}
+
 pub data Standing { team: Entrant, rank: Rank, place: Int }
 
 // The best team comes first. Teams of the same rank share a place, in order of code.
 pub fn of(fixtures: [Fixture]) -> List<Standing> {
+  // Each team has one row, made from its own finished games.
+  claim result.all_distinct(row => row.team.key)
+  claim every key: Text {
+    (any row in result { row.team.key == key }) == has_team(fixtures, key)
+  }
+
+  claim every row in result {
+    identical(row.team.finished(), counted(fixtures, row.team.key))
+  }
+
+  claim every row in result { row.rank.fields() == merit(fixtures, row.team.key) }
+  claim every row in result {
+    row.place == 1 + result.count(other => other.rank.fields() > row.rank.fields())
+  }
+
+  claim every at in 1..result.size { result[at - 1].place <= result[at].place }
+
   teams = entrant.all_in(fixtures)
   points = Map.of(teams, team => (copy team.key, points_from(team.finished())))
+  prove every key: Text {
+    (points.get(key) else 0) == points_in(counted(fixtures, key))
+  }
+
   ranks = teams.map(team => rank_of(team, points))
+  prove every at, team in teams { ranks[at].fields() == merit(fixtures, team.key) }
   rows = List.filled_by(teams.size, at => Standing {
     team: teams[at],
     rank: ranks[at],
     place: 1 + ranks.count(other => other > ranks[at]),
   })
 
+  prove every row in rows {
+    row.place == 1 + rows.count(other => other.rank.fields() > row.rank.fields())
+  }
+
   rows.sorted_by(row => (row.place, row.team.key[..]))
 }
 
 // `points` has every team's, by its key.
 fn rank_of(team: Entrant, points: Map<Text, Int>) -> Rank {
+  spec level = team.finished()
+    .filter(part => (points.get(part.opponent().key()) else 0) == (points.get(team.key) else 0))
+  claim result.fields()
+    == (
+      points.get(team.key) else 0,
+      points_in(level),
+      difference_in(level),
+      difference_in(team.finished()),
+      team.finished().sum(part => part.court().total.scored),
+    )
+
   own = points[team.key]
   against_rivals = team.finished().filter(part => points[part.opponent().key()] == own)
   total = team.total()
@@ -61,4 +103,8 @@ fn rank_of(team: Entrant, points: Map<Text, Int>) -> Rank {
   }
 }
 
-fn points_from(parts: [Appearance]) -> Int { parts.sum(part => outcome(part).points) }
+fn points_from(parts: [Appearance]) -> Int {
+  claim result == points_in(parts)
+
+  parts.sum(part => outcome(part).points)
+}

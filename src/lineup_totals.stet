@@ -14,12 +14,12 @@ spec fn spells_of(spells: [Spell], numbers: [Int]) -> [Spell] {
   spells.filter(spell => spell.lineup.players.map(player => player.number) == numbers)
 }
 
-spec fn total_of(totals: LineupTotals, numbers: List<Int>) -> LineupTotal {
+pub spec fn total_of(totals: LineupTotals, numbers: List<Int>) -> LineupTotal {
   totals.get(numbers) else LineupTotal {}
 }
 
 // The total is what the lineup with these numbers played in these games.
-spec fn is_sum(total: LineupTotal, parts: [Appearance], numbers: [Int]) -> Bool {
+pub spec fn is_sum(total: LineupTotal, parts: [Appearance], numbers: [Int]) -> Bool {
   total.games == parts.count(part => spells_of(part.court().spells, numbers).size > 0)
     and total.tally.seconds == parts.sum(
       part => spells_of(part.court().spells, numbers).sum(spell => spell.tally.seconds)

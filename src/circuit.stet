@@ -3,22 +3,29 @@ import ./career
 import ./clock
 import ./entrant { Entrant }
 import ./fixture { Fixture }
-import ./lineup
+import ./lineup { breaks_limit }
 import ./lineup_totals
 import ./points
 import ./record { balance, columns, flag, section, tally_cells }
+import ./roster { Side }
 import ./standings { Standing }
 
 // Each team's code as the report shows it, by its key.
 type Codes = Map<Text, Text>
 
+fn codes_of(ranked: [Standing]) -> Codes {
+  Map.of(ranked, standing => (copy standing.team.key, standing.team.code()))
+}
+
 pub fn report(fixtures: [Fixture]) -> Text {
+  claim result.contains(limit_check(fixtures, codes_of(standings.of(fixtures))))
+
   ranked = standings.of(fixtures)
-  codes = Map.of(ranked, standing => (copy standing.team.key, standing.team.code()))
+  codes = codes_of(ranked)
   var sections: List<Text> = [
     section("Standings", standings_table(ranked)),
     section("Games", columns("LLRLRL", fixtures.map(game => game_row(game, codes)))),
-    section("Limit", limit_check(fixtures, codes)),
+    limit_check(fixtures, codes),
   ]
   differences = ranked.flat_map(standing => difference_rows(standing.team))
   if not differences.is_empty() {
@@ -26,11 +33,14 @@ pub fn report(fixtures: [Fixture]) -> Text {
   }
 
   for standing in ranked {
+    invariant sections.size > 2 and sections[2] == limit_check(fixtures, codes)
+
     team = standing.team
     sections.push(section("{team.name()}: lineups", lineup_table(team)))
     sections.push(section("{team.name()}: players", player_table(team)))
   }
 
+  proof record.joined_has_each_part(sections, "\n", 2)
   sections.join("\n")
 }
 
@@ -72,8 +82,31 @@ fn game_row(game: Fixture, codes: Codes) -> List<Text> {
 }
 
 fn limit_check(fixtures: [Fixture], codes: Codes) -> Text {
-  rows = fixtures.flat_map(game => breach_rows(game, codes))
-  if rows.is_empty() { record.all_clear } else { breach_table(rows) }
+  // It gives the all-clear only if no lineup of any game played over that game's limit.
+  claim if any game in fixtures { has_breach(game) } {
+    result == section("Limit", breach_table(all_breach_rows(fixtures, codes)))
+  } else {
+    result == section("Limit", record.all_clear)
+  }
+
+  rows = all_breach_rows(fixtures, codes)
+  section("Limit", if rows.is_empty() { record.all_clear } else { breach_table(rows) })
+}
+
+spec fn has_breach(game: Fixture) -> Bool {
+  any spell in game.played.home.spells + game.played.away.spells {
+    breaks_limit(spell.lineup.players, game.typed.header.limit)
+  }
+}
+
+fn all_breach_rows(fixtures: [Fixture], codes: Codes) -> List<List<Text>> {
+  claim every game in fixtures {
+    every row in breach_rows(game, codes) { result.has(row) }
+  }
+
+  claim result.is_empty() == not any game in fixtures { has_breach(game) }
+
+  fixtures.flat_map(game => breach_rows(game, codes))
 }
 
 fn breach_table(rows: [List<Text>]) -> Text {
@@ -84,6 +117,19 @@ fn breach_table(rows: [List<Text>]) -> Text {
 
 // The rows of the game's own record, each with its file.
 fn breach_rows(game: Fixture, codes: Codes) -> List<List<Text>> {
+  claim result.is_empty() == not has_breach(game)
+  claim every side: Side {
+    every row in record.breach_rows(
+      game.typed.header,
+      codes[game.typed.teams.on(side).key()],
+      game.played.court(side),
+    ) {
+      any listed in result {
+        listed.size > 0 and listed[0] == game.file and listed[1..] == row
+      }
+    }
+  }
+
   rows = record.breach_rows(game.typed.header, codes[game.typed.teams.home.key()], game.played.home)
     + record.breach_rows(game.typed.header, codes[game.typed.teams.away.key()], game.played.away)
   rows.map(row => [game.file] + row)

@@ -64,7 +64,7 @@ pub fn without_corrections(typed: Log, played: Game) -> Text {
   sections.join("\n")
 }
 
-proof fn joined_has_each_part(parts: [Text], separator: Str, at: Int) {
+pub proof fn joined_has_each_part(parts: [Text], separator: Str, at: Int) {
   require 0 <= at < parts.size
   claim parts.join(separator).contains(parts[at])
 }

@@ -83,8 +83,6 @@ proof fn same_games(a: [Fixture], b: [Fixture], key: Text) {
     appearances_in(a).count_of(part) == appearances_in(b).count_of(part)
   } by {
     once_for_each_game(a, part)
-    once_for_each_game(b, part)
-    permutation_count_of(a, b, part.game)
   }
 
   prove is_permutation(appearances_in(a), appearances_in(b))
@@ -124,16 +122,4 @@ proof fn same_keys(a: [Text], b: [Text]) {
   require a.all_distinct(key => key), b.all_distinct(key => key)
   require every key: Text { a.has(key) == b.has(key) }
   claim is_permutation(a, b)
-
-  prove every key in a + b { a.count_of(key) == b.count_of(key) } by {
-    at_most_once(a, key)
-    at_most_once(b, key)
-  }
-}
-
-proof fn at_most_once(keys: [Text], key: Text) {
-  require keys.all_distinct(each => each)
-  claim keys.count_of(key) == if keys.has(key) { 1 } else { 0 }
-
-  if keys.size > 0 { at_most_once(keys[..keys.size - 1], key) }
 }

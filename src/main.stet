@@ -109,6 +109,8 @@ fn main() -> u8 {
   claim if read_input failed _ { result == 2 and io.printed() == [] }
   claim (result == 3) == (io.with_stdout failed _)
   claim every cli.read<Options> returned chosen { (run_circuit called) == chosen.circuit }
+  claim every run_circuit(_) returned exit_code { result == exit_code }
+  claim io.with_stdout.calls.size <= 1
 
   options = cli.read<Options>("scorelog") catch e { return cli.report(e) }
   if options.circuit { return run_circuit(options.files) }

@@ -1,9 +1,12 @@
 # Notes
 
 ## Open questions
-- **Should a circuit refuse a copy of a game whose record differs?** Only the same record is
-  refused. So a second scorer's log that lists the teams the other way round, or types a code in
-  another case, counts as another game. It shows only as an extra row under Games.
+- **Should a `lineup` line be able to take off a player who is in the box?** The ticket says that
+  whoever isn't named goes off, but rule 3 says that such a player still counts toward the limit.
+  Typing only the three in sight would hide a breach. So the line is refused, as a `sub` would be.
+- **Should an unfinished game run up to a last line that only repeats a lineup?** The ticket says
+  that such a line changes nothing but the play by play. But it shows that play went on until then,
+  which rules 1 and 4 need. So the record stops there, as it does at any last event.
 
 ## Rules that must always hold
 1. Every lineup that played over its limit is reported, and no other is. Points are exact halves.
@@ -19,6 +22,8 @@
     team's lineups add up to its playing time, and to its goals for and against in the standings.
 11. The order of a circuit's files changes no total and no place.
 12. Every breach in any game's record is in the circuit's report.
+13. After a `lineup` line is accepted, the players on court are the ones that it names.
+14. A log with no `lineup` line gives the same record and exit code as before there was one.
 
 ## Other rules
 - A scorer types the format that README.md defines.
@@ -26,6 +31,7 @@
   different tags add up, and the header may cap the total.
 - A stoppage ends when the clock runs or a goal is scored. So a goal typed between two substitutions
   with the same clock splits them, and the lineup that it's credited to is judged, even for 0:00.
+- In the rules on stoppages and the box, a `lineup` line that changes the team is a substitution.
 - A player in the penalty box can't be substituted, and goes on counting toward the limit. After an
   injury or an ejection, the scorer releases the player, makes the substitution, and gives the
   substitute what's left of the penalty.
@@ -34,8 +40,9 @@
 - What a lineup over the limit costs is for the officials. The record reports it, and its time and
   goals count as they were played.
 - Header, roster and `start` lines hold for the whole game, wherever they're typed.
-- The lines of one stoppage are applied in the order typed, so each has to name players who are on
-  or off court at that point. Only the limit waits for the end of the stoppage.
+- The lines of one stoppage are applied in the order typed, so each `sub` has to name players who
+  are on or off court at that point, and each `lineup` everyone who is in the box. Only the limit
+  waits for the end of the stoppage.
 - A substitution can't bring on a player that it takes off, and each `none` after `off` has to be a
   place that was empty before the line.
 - A substitution that no play follows before `end` isn't judged.

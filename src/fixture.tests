@@ -20,6 +20,7 @@ test "any other difference in the record makes another game" {
     one_goal + "P1 5:00 end",
     one_goal + "fix 21 P1 5:00 goal A 2",
     one_goal.replace("B 6 1.5", "B 6 1.0"),
+    one_goal.replace("team A Aces", "") + "team A Aces",
   )
   expect not are_one_game(one_goal, other)
 }

@@ -125,6 +125,15 @@ pub fn Court.substitute(edit self, change: Substitution, stamp: Stamp) {
     fail Problem { message: "there are too few empty places on court" }
   }
 
+  @change_to(next, stamp)
+}
+
+// Naming the lineup that's already there isn't a change, so its spell keeps its date.
+pub fn Court.line_up(edit self, named: Lineup, stamp: Stamp) {
+  if named != @lineup { @change_to(named, stamp) }
+}
+
+fn Court.change_to(edit self, take next: Lineup, stamp: Stamp) {
   // A player in the box has to stay in the lineup, to go on counting toward the limit.
   if @box.pending.first_where(penalty => not next.has(penalty.number)) is some(penalty) {
     fail Problem {

@@ -2,7 +2,7 @@
 import ./clock { Stamp, Timing }
 import ./header { Header }
 import ./lines { Line, Problem, Words }
-import ./lineup { Player }
+import ./lineup { Player, RollCall }
 import ./penalty_box { Penalty }
 import ./roster { Side, Team, Teams }
 
@@ -11,6 +11,7 @@ pub data Event { line: Int, stamp: Stamp, action: Action }
 pub type Action =
   | goal(side: Side, scorer: Player?)
   | sub(side: Side, Substitution)
+  | lineup(side: Side, RollCall)
   | penalty(side: Side, Penalty)
   | release(side: Side, player: Player)
   | end
@@ -66,6 +67,9 @@ fn read_action(edit words: Words, header: Header, teams: Teams) -> Action {
   } else if words.accept("sub") {
     side = teams.read_side(edit words)
     :sub(side, read_substitution(edit words, teams.on(side)))
+  } else if words.accept("lineup") {
+    side = teams.read_side(edit words)
+    :lineup(side, read_roll_call(edit words, teams.on(side)))
   } else if words.accept("penalty") {
     side = teams.read_side(edit words)
     :penalty(side, read_penalty(edit words, teams.on(side), header.penalty_length))
@@ -75,7 +79,7 @@ fn read_action(edit words: Words, header: Header, teams: Teams) -> Action {
   } else if words.accept("end") {
     :end
   } else {
-    fail words.unexpected("goal, sub, penalty, release or end")
+    fail words.unexpected("goal, sub, lineup, penalty, release or end")
   }
 }
 
@@ -96,6 +100,19 @@ fn read_substitution(edit words: Words, team: Team) -> Substitution {
   }
 
   Substitution { off, on }
+}
+
+fn read_roll_call(edit words: Words, team: Team) -> RollCall {
+  var named = List<Player?>()
+  while not words.is_done() { named.push(team.read_place(edit words)) }
+  if named.size != lineup.places {
+    fail Problem {
+      message: "a lineup has {lineup.places} places, not {named.size}: "
+        + "write 'none' for an empty place",
+    }
+  }
+
+  RollCall.of(named)
 }
 
 fn read_penalty(edit words: Words, team: Team, usual_length: clock.Length) -> Penalty {

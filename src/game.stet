@@ -212,6 +212,8 @@ fn Game.apply(edit self, event: Event) {
     }
     :sub(:home, change) => @home.substitute(change, @now)
     :sub(:away, change) => @away.substitute(change, @now)
+    :lineup(:home, call) => @home.line_up(call.lineup, @now)
+    :lineup(:away, call) => @away.line_up(call.lineup, @now)
     :penalty(:home, penalty) => @home.penalize(penalty)
     :penalty(:away, penalty) => @away.penalize(penalty)
     :release(:home, player) => @home.release(player)

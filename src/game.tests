@@ -205,3 +205,49 @@ test "a goal that a correction repeats is refused, with the void that strikes it
   expect refusal(script) == message
   expect lineups(game_of("{script}; {void}").home) == ["1 2 3 4: 0:29 1-0"]
 }
+
+test "a lineup line puts on court the players that it names, whoever was there" {
+  before = each("", "P1 5:00 sub A off 1 2 on 7 none", "P1 6:00 lineup A none none none none")
+  (typed, on_court) = each(
+    ("7 4 6 5", "4 5 6 7"),
+    ("4 3 2 1", "1 2 3 4"),
+    ("none 6 none 1", "1 6 none none"),
+    ("none none none none", "none none none none"),
+  )
+  game = game_of("{before}; P1 5:00 lineup A {typed}")
+  expect (game.home.lineup.text(), game.away.lineup.text()) == (on_court, "1 2 3 4")
+}
+
+test "lineup and sub lines at one stoppage are judged together" {
+  expect breaches("P1 5:00 lineup A 1 2 3 6; P1 5:00 sub A off 1 on 5; P4 0:00 end").is_empty()
+  expect breaches("P1 0:00 sub A off 4 on 6; P2 8:00 lineup A 2 3 5 6; P4 0:00 end").is_empty()
+  expect breaches("P1 5:00 lineup A 1 2 3 6; P1 5:00 goal B; P1 5:00 lineup A 2 3 5 6")
+    == ["P1 5:00, 1 2 3 6: 0:00 0-1"]
+}
+
+test "naming the lineup that's already there doesn't move or split a breach" {
+  change = each("sub A off 4 on 6", "lineup A 1 2 3 6")
+  expect breaches(
+    "P1 0:00 {change}; P2 8:00 lineup A 6 3 2 1; P3 8:00 lineup A 1 2 3 6; P3 7:00 end"
+  ) == ["P1 0:00, 1 2 3 6: 9:00 0-0"]
+}
+
+test "an unfinished game runs up to a line that only repeats a lineup" {
+  expect breaches("P1 5:00 sub A off 4 on 6; P2 8:00 lineup A 1 2 3 6")
+    == ["P1 5:00, 1 2 3 6: 5:00 0-0"]
+}
+
+test "a lineup line has to name a player who is in the box, who goes on serving" {
+  expect refusal("P1 0:10 penalty A 1; P2 8:00 lineup A 2 3 6 {each("none", "5")}")
+    == "22: 1 is serving a penalty, and can't go off until released"
+  expect refusal("P1 5:00 penalty A 1; P1 4:30 lineup A 2 3 5 6") == "no mistakes"
+  expect refusal("P1 5:00 penalty A 1; P1 4:50 release A 1; P1 4:50 lineup A 2 3 5 6")
+    == "no mistakes"
+  expect served("P1 5:00 penalty A 1; P1 4:50 lineup A 1 2 3 {each(4, 7)}") == (30, 0)
+}
+
+test "a lineup line keeps clock order, even if it changes nothing" {
+  line = each("lineup A 1 2 3 4", "lineup A 4 5 6 7")
+  expect refusal("P1 5:00 goal A; P1 5:01 {line}") == "22: P1 5:01 is out of order, after P1 5:00"
+  expect refusal("P4 0:00 end; P4 0:00 {line}") == "22: the game has already ended"
+}

@@ -56,6 +56,23 @@ pub fn Lineup.remove(edit self, number: Int) {
   _ = @players.remove(at)
 }
 
+// The places of a `lineup` line in the order typed, and the lineup that they make.
+pub type RollCall { pub readonly named: List<Player?>, pub readonly lineup: Lineup }
+
+pub fn RollCall.of(take named: List<Player?>) -> RollCall {
+  require named.size == places
+
+  var lineup = Lineup.empty()
+  for place in named {
+    if place is some(player) {
+      if lineup.has(player.number) { fail Problem { message: "{player.number} is named twice" } }
+      lineup.add(player)
+    }
+  }
+
+  RollCall { named, lineup }
+}
+
 pub fn not_on_court(number: Int) -> Problem { Problem { message: "{number} isn't on court" } }
 
 pub fn already_on_court(number: Int) -> Problem {

@@ -32,7 +32,7 @@ test "a mistyped stamp is refused" {
 
 test "a mistyped action is refused" {
   expect refusal("P1 7:00 gaol A 1")
-    == "21: expected goal, sub, penalty, release or end, but found 'gaol'"
+    == "21: expected goal, sub, lineup, penalty, release or end, but found 'gaol'"
   expect refusal("P1 7:00 goal B 7") == "21: expected a number on B's roster, but found '7'"
   expect refusal("P1 7:00 penalty A 1 30")
     == "21: expected a length of time, such as 3:00, but found '30'"
@@ -40,6 +40,18 @@ test "a mistyped action is refused" {
   expect refusal("P1 7:00 sub A off 1 5") == "21: expected 'on', but the line ends"
   expect refusal("P1 7:00 sub A off 1 2 on 5")
     == "21: that's 2 off and 1 on: write 'none' for an empty place"
+}
+
+test "a lineup line needs four places, and different players from its team's roster" {
+  (places, message) = each(
+    ("", "a lineup has 4 places, not 0: write 'none' for an empty place"),
+    ("1 2 3", "a lineup has 4 places, not 3: write 'none' for an empty place"),
+    ("1 2 3 4 5", "a lineup has 4 places, not 5: write 'none' for an empty place"),
+    ("1 2 3 4 none", "a lineup has 4 places, not 5: write 'none' for an empty place"),
+    ("5 2 none 05", "5 is named twice"),
+    ("1 2 3 7", "expected a number on B's roster, but found '7'"),
+  )
+  expect refusal("P1 7:00 lineup B {places}") == "21: {message}"
 }
 
 test "a goal can't hide in a comment or a name, behind a line break that isn't LF" {

@@ -249,6 +249,7 @@ fn describe(action: Action, teams: Teams) -> Text {
     :goal(side, some(scorer)) => "goal {teams.on(side).code} {scorer.number}"
     :sub(side, change) =>
       "sub {teams.on(side).code} off {places(change.off)} on {places(change.on)}"
+    :lineup(side, call) => "lineup {teams.on(side).code} {places(call.named)}"
     :penalty(side, penalty) => {
       full = if penalty.is_full { " full" } else { "" }
       "penalty {teams.on(side).code} {penalty.number} {clock.show(penalty.seconds)}{full}"

@@ -114,3 +114,8 @@ test "the bounds are on each number as it's typed, and not on sums" {
   )
   expect section_of(record, "On court now")[1] == "A     1 2 3 4    18.0     34.0"
 }
+
+test "the play by play gives a lineup's places in the order typed" {
+  expect section_of(record_of("p1 05:00 LINEUP b 06 NONE 1 3"), "Play by play")
+    == ["P1  5:00  0-0  lineup B 6 none 1 3"]
+}

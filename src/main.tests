@@ -732,3 +732,381 @@ test "a corrected copy of a game is refused" with scenarios {
     refused("copy.txt: this is the same game as a.txt. Give each game once"),
   )
 }
+
+// The first 19 lines of the logs below, which have `lineup` lines.
+const squads = """
+  limit 8.0
+  allowance female 0.5
+  team HAW Harbour Hawks
+  player HAW 2 0.5
+  player HAW 4 2.0
+  player HAW 5 1.0 Lena +female
+  player HAW 7 3.0
+  player HAW 9 3.5
+  player HAW 11 2.5
+  player HAW 12 1.5
+  player HAW 14 2.5
+  start HAW 2 4 7 11
+  team OWL Valley Owls
+  player OWL 1 1.0
+  player OWL 3 2.0
+  player OWL 6 2.0
+  player OWL 8 3.0
+  player OWL 10 2.5
+  start OWL 1 3 6 8
+
+  """
+
+const whole_changes_log = squads + """
+  P1 7:31 goal HAW 7
+  P1 5:00 lineup HAW 14 5 12 9
+  P1 4:40 goal HAW 9
+  P1 4:10 goal OWL 8
+  P2 8:00 lineup HAW 2 9 11 12
+  P2 3:00 goal HAW 11
+  P3 8:00 lineup HAW 11 7 4 2
+  P4 0:00 end
+
+  """
+
+const whole_changes_record = """
+  Harbour Hawks 3, Valley Owls 1
+  Final, 32:00 played
+
+  Team  P1  P2  P3  P4
+  HAW    2   1   0   0
+  OWL    1   0   0   0
+
+  == Limit: 8.0 plus allowances ==
+  Every lineup that played was within its limit.
+
+  == Harbour Hawks: lineups ==
+  Lineup     Points  Allowed   Time  For  Against  +/-
+  2 4 7 11      8.0      8.0  19:00    1        0   +1
+  2 9 11 12     8.0      8.0   8:00    1        0   +1
+  5 9 12 14     8.5      8.5   5:00    1        1    0
+  Total                       32:00    3        1   +2
+
+  == Harbour Hawks: players ==
+  No.  Name  Class  Allowance   Time  In box  Goals  +/-
+    2          0.5             27:00              0   +2
+    4          2.0             19:00              0   +1
+    5  Lena    1.0        0.5   5:00              0    0
+    7          3.0             19:00              1   +1
+    9          3.5             13:00              1   +1
+   11          2.5             27:00              1   +2
+   12          1.5             13:00              0   +1
+   14          2.5              5:00              0    0
+
+  == Valley Owls: lineups ==
+  Lineup   Points  Allowed   Time  For  Against  +/-
+  1 3 6 8     8.0      8.0  32:00    1        3   -2
+  Total                     32:00    1        3   -2
+
+  == Valley Owls: players ==
+  No.  Name  Class  Allowance   Time  In box  Goals  +/-
+    1          1.0             32:00              0   -2
+    3          2.0             32:00              0   -2
+    6          2.0             32:00              0   -2
+    8          3.0             32:00              1   -2
+   10          2.5              0:00              0    0
+
+  == Play by play ==
+  P1  7:31  1-0  goal HAW 7
+  P1  5:00  1-0  lineup HAW 14 5 12 9
+  P1  4:40  2-0  goal HAW 9
+  P1  4:10  2-1  goal OWL 8
+  P2  8:00  2-1  lineup HAW 2 9 11 12
+  P2  3:00  3-1  goal HAW 11
+  P3  8:00  3-1  lineup HAW 11 7 4 2
+  P4  0:00  3-1  end
+
+  """
+
+test "lineup lines change several players at once" with scenarios {
+  with_tool(() => {
+    expect run_command("", input: whole_changes_log)
+      == CommandResult { stdout: whole_changes_record }
+  })
+}
+
+const mixed_log = squads + """
+  P1 6:00 lineup HAW 4 7 9 11
+  P1 6:00 sub HAW off 4 7 on 2 12
+  P1 5:30 goal HAW 9
+  P1 0:00 sub OWL off 1 on 10
+  P2 8:00 lineup OWL 1 3 6 10
+  P4 0:00 end
+
+  """
+
+const mixed_record = """
+  Harbour Hawks 1, Valley Owls 0
+  Final, 32:00 played
+
+  Team  P1  P2  P3  P4
+  HAW    1   0   0   0
+  OWL    0   0   0   0
+
+  == Limit: 8.0 plus allowances ==
+  Every lineup that played was within its limit.
+
+  == Harbour Hawks: lineups ==
+  Lineup     Points  Allowed   Time  For  Against  +/-
+  2 9 11 12     8.0      8.0  30:00    1        0   +1
+  2 4 7 11      8.0      8.0   2:00    0        0    0
+  Total                       32:00    1        0   +1
+
+  == Harbour Hawks: players ==
+  No.  Name  Class  Allowance   Time  In box  Goals  +/-
+    2          0.5             32:00              0   +1
+    4          2.0              2:00              0    0
+    5  Lena    1.0        0.5   0:00              0    0
+    7          3.0              2:00              0    0
+    9          3.5             30:00              1   +1
+   11          2.5             32:00              0   +1
+   12          1.5             30:00              0   +1
+   14          2.5              0:00              0    0
+
+  == Valley Owls: lineups ==
+  Lineup    Points  Allowed   Time  For  Against  +/-
+  1 3 6 10     7.5      8.0  24:00    0        0    0
+  1 3 6 8      8.0      8.0   8:00    0        1   -1
+  Total                      32:00    0        1   -1
+
+  == Valley Owls: players ==
+  No.  Name  Class  Allowance   Time  In box  Goals  +/-
+    1          1.0             32:00              0   -1
+    3          2.0             32:00              0   -1
+    6          2.0             32:00              0   -1
+    8          3.0              8:00              0   -1
+   10          2.5             24:00              0    0
+
+  == Play by play ==
+  P1  6:00  0-0  lineup HAW 4 7 9 11
+  P1  6:00  0-0  sub HAW off 4 7 on 2 12
+  P1  5:30  1-0  goal HAW 9
+  P1  0:00  1-0  sub OWL off 1 on 10
+  P2  8:00  1-0  lineup OWL 1 3 6 10
+  P4  0:00  1-0  end
+
+  """
+
+test "lineup and sub lines are mixed at one stoppage" with scenarios {
+  with_tool(() => {
+    expect run_command("", input: mixed_log) == CommandResult { stdout: mixed_record }
+  })
+}
+
+const restated_log = squads + """
+  P1 0:00 lineup OWL 1 3 8 10
+  P2 8:00 lineup OWL 10 8 3 1
+  P2 7:00 goal OWL 10
+  P2 6:00 lineup OWL 1 3 8 10
+  P2 5:30 lineup OWL 1 3 6 8
+  P4 0:00 end
+
+  """
+
+const restated_record = """
+  Harbour Hawks 0, Valley Owls 1
+  Final, 32:00 played
+
+  Team  P1  P2  P3  P4
+  HAW    0   0   0   0
+  OWL    0   1   0   0
+
+  == Limit: 8.0 plus allowances ==
+  These lineups played OVER the limit:
+  Team  From     Lineup    Points  Allowed  Time  For  Against  +/-
+  OWL   P1 0:00  1 3 8 10     8.5      8.0  2:30    1        0   +1
+
+  == Harbour Hawks: lineups ==
+  Lineup    Points  Allowed   Time  For  Against  +/-
+  2 4 7 11     8.0      8.0  32:00    0        1   -1
+  Total                      32:00    0        1   -1
+
+  == Harbour Hawks: players ==
+  No.  Name  Class  Allowance   Time  In box  Goals  +/-
+    2          0.5             32:00              0   -1
+    4          2.0             32:00              0   -1
+    5  Lena    1.0        0.5   0:00              0    0
+    7          3.0             32:00              0   -1
+    9          3.5              0:00              0    0
+   11          2.5             32:00              0   -1
+   12          1.5              0:00              0    0
+   14          2.5              0:00              0    0
+
+  == Valley Owls: lineups ==
+  Lineup    Points  Allowed   Time  For  Against  +/-
+  1 3 6 8      8.0      8.0  29:30    0        0    0
+  1 3 8 10     8.5      8.0   2:30    1        0   +1  OVER
+  Total                      32:00    1        0   +1
+
+  == Valley Owls: players ==
+  No.  Name  Class  Allowance   Time  In box  Goals  +/-
+    1          1.0             32:00              0   +1
+    3          2.0             32:00              0   +1
+    6          2.0             29:30              0    0
+    8          3.0             32:00              0   +1
+   10          2.5              2:30              1   +1
+
+  == Play by play ==
+  P1  0:00  0-0  lineup OWL 1 3 8 10
+  P2  8:00  0-0  lineup OWL 10 8 3 1
+  P2  7:00  0-1  goal OWL 10
+  P2  6:00  0-1  lineup OWL 1 3 8 10
+  P2  5:30  0-1  lineup OWL 1 3 6 8
+  P4  0:00  0-1  end
+
+  """
+
+test "a lineup that's named again keeps its breach's From" with scenarios {
+  with_tool(() => {
+    expect run_command("", input: restated_log)
+      == CommandResult { exit_code: 1, stdout: restated_record }
+  })
+}
+
+const mended_log = squads + """
+  P1 6:00 lineup HAW 2 4 7 7
+  P1 5:00 goal HAW 9
+  fix 20 p1 6:00 LINEUP haw 09 NONE 7 2
+  P1 3:00 lineup HAW 2 7 9 11
+  insert after 21 P1 4:00 lineup OWL 10 6 3 1
+
+  """
+
+const mended_record = """
+  Harbour Hawks 1, Valley Owls 0
+  Unfinished at P1 3:00, 5:00 played
+
+  Team  P1
+  HAW    1
+  OWL    0
+
+  == Limit: 8.0 plus allowances ==
+  Every lineup that played was within its limit.
+
+  == On court now ==
+  Team  Lineup    Points  Allowed
+  HAW   2 7 9 11     9.5      8.0  OVER
+  OWL   1 3 6 10     7.5      8.0
+
+  == Harbour Hawks: lineups ==
+  Lineup      Points  Allowed  Time  For  Against  +/-
+  2 7 9 none     7.0      8.0  3:00    1        0   +1
+  2 4 7 11       8.0      8.0  2:00    0        0    0
+  Total                        5:00    1        0   +1
+
+  == Harbour Hawks: players ==
+  No.  Name  Class  Allowance  Time  In box  Goals  +/-
+    2          0.5             5:00              0   +1
+    4          2.0             2:00              0    0
+    5  Lena    1.0        0.5  0:00              0    0
+    7          3.0             5:00              0   +1
+    9          3.5             3:00              1   +1
+   11          2.5             2:00              0    0
+   12          1.5             0:00              0    0
+   14          2.5             0:00              0    0
+
+  == Valley Owls: lineups ==
+  Lineup    Points  Allowed  Time  For  Against  +/-
+  1 3 6 8      8.0      8.0  4:00    0        1   -1
+  1 3 6 10     7.5      8.0  1:00    0        0    0
+  Total                      5:00    0        1   -1
+
+  == Valley Owls: players ==
+  No.  Name  Class  Allowance  Time  In box  Goals  +/-
+    1          1.0             5:00              0   -1
+    3          2.0             5:00              0   -1
+    6          2.0             5:00              0   -1
+    8          3.0             4:00              0   -1
+   10          2.5             1:00              0    0
+
+  == Play by play ==
+  P1  6:00  0-0  lineup HAW 9 none 7 2
+  P1  5:00  1-0  goal HAW 9
+  P1  4:00  1-0  lineup OWL 10 6 3 1
+  P1  3:00  1-0  lineup HAW 2 7 9 11
+
+  == Corrections ==
+  Line 22 changed line 20 from 'P1 6:00 lineup HAW 2 4 7 7' to 'p1 6:00 LINEUP haw 09 NONE 7 2'
+  Line 24 inserted 'P1 4:00 lineup OWL 10 6 3 1' after line 21
+
+  """
+
+test "lineup lines are corrected like any other event" with scenarios {
+  with_tool(() => {
+    expect run_command("", input: mended_log)
+      == CommandResult { exit_code: 1, stdout: mended_record }
+  })
+}
+
+test "a mistyped lineup is refused at its line" with scenarios {
+  (places, message) = each(
+    ("2 9 11 9", "9 is named twice"),
+    ("2 9 11", "a lineup has 4 places, not 3: write 'none' for an empty place"),
+    ("2 9 11 8", "expected a number on HAW's roster, but found '8'"),
+  )
+  input = squads + "P1 7:31 goal HAW 7\nP1 6:00 lineup HAW {places}\nP4 0:00 end\n"
+  with_tool(() => {
+    expect run_command("", input: input) == refused("line 21: {message}")
+  })
+}
+
+const lineups_report = """
+  == Standings ==
+  Place  Team  Name           Games  Won  Drawn  Lost  For  Against  +/-  Points
+      1  HAW   Harbour Hawks      2    1      0     1    3        2   +1       2
+      2  OWL   Valley Owls        2    1      0     1    2        3   -1       2
+
+  == Games ==
+  a.txt  HAW  3  OWL  1  Final
+  b.txt  HAW  0  OWL  1  Final  OVER
+
+  == Limit ==
+  These lineups played OVER the limit:
+  Log    Team  From     Lineup    Points  Allowed  Time  For  Against  +/-
+  b.txt  OWL   P1 0:00  1 3 8 10     8.5      8.0  2:30    1        0   +1
+
+  == Harbour Hawks: lineups ==
+  Lineup     Games   Time  For  Against  +/-
+  2 4 7 11       2  51:00    1        1    0
+  2 9 11 12      1   8:00    1        0   +1
+  5 9 12 14      1   5:00    1        1    0
+  Total          2  64:00    3        2   +1
+
+  == Harbour Hawks: players ==
+  No.  Name  Games   Time  In box  Goals  +/-
+    2            2  59:00              0   +1
+    4            2  51:00              0    0
+    5  Lena      1   5:00              0    0
+    7            2  51:00              1    0
+    9            1  13:00              1   +1
+   11            2  59:00              1   +1
+   12            1  13:00              0   +1
+   14            1   5:00              0    0
+
+  == Valley Owls: lineups ==
+  Lineup    Games   Time  For  Against  +/-
+  1 3 6 8       2  61:30    1        3   -2
+  1 3 8 10      1   2:30    1        0   +1  OVER
+  Total         2  64:00    2        3   -1
+
+  == Valley Owls: players ==
+  No.  Name  Games   Time  In box  Goals  +/-
+    1            2  64:00              0   -1
+    3            2  64:00              0   -1
+    6            2  61:30              0   -2
+    8            2  64:00              1   -1
+   10            1   2:30              1   +1
+
+  """
+
+test "a circuit's logs can have lineup lines" with scenarios {
+  expect_circuit([("a.txt", whole_changes_log), ("b.txt", restated_log)], CommandResult {
+    exit_code: 1,
+    stdout: lineups_report,
+  })
+}

@@ -261,6 +261,22 @@ fn Model.substitute(edit self, side: Int, edit rng: random.Rng) {
   @write("sub {team.code} off {leaving} on {as_places(on, places.size, edit rng)}")
 }
 
+// Names everyone in the box and any others, or just the players who are already there.
+fn Model.line_up(edit self, side: Int, edit rng: random.Rng) {
+  stamp = @stamp()
+  edit team = @teams[side]
+  if rng.below(2) == 0 {
+    boxed = team.on_court.filter(on => team.is_boxed(on))
+    free = team.on_court.filter(on => not team.is_boxed(on)) + team.bench()
+    count = if rng.below(8) == 0 { rng.below(4) } else { 4 }
+    named = boxed + some_of(free, max(count - boxed.size, 0), edit rng)
+    if Set.of(named) != Set.of(team.on_court) { team.changed_at = stamp }
+    team.on_court = named
+  }
+
+  @write("lineup {team.code} {as_places(team.on_court, 4, edit rng)}")
+}
+
 // Makes one random move, if it's possible.
 fn Model.step(edit self, edit rng: random.Rng) {
   side = rng.below(2)
@@ -270,7 +286,7 @@ fn Model.step(edit self, edit rng: random.Rng) {
   is_on = @teams[side].on_court.has(number)
   is_boxed = @teams[side].is_boxed(number)
   has_scored = @teams[side].scored_at.has(@stamp())
-  match rng.below(12) {
+  match rng.below(14) {
     0 => @tick()
     1 | 2 => for _ in 0..rng.below(40) { @tick() }
     3 | 4 if is_on and not is_boxed and not has_scored => @goal(side, number)
@@ -292,6 +308,7 @@ fn Model.step(edit self, edit rng: random.Rng) {
       @teams[side].box.retain(sentence => sentence.number != number)
       @write("release {code} {number}")
     }
+    12 | 13 => @line_up(side, edit rng)
     else => {}
   }
 }
@@ -422,11 +439,31 @@ test "the record agrees with a game that's played second by second" (seed: u64) 
   expect result.is_over_limit == model.is_over_limit()
 }
 
+test "naming the lineups that are already there changes only the play by play" (seed: u64) {
+  var rng = random.new(seed)
+  var model = Model.new(edit rng, ["A", "B"]), restated = List<Text>()
+  for _ in 0..rng.below(120) {
+    done = model.events.size
+    model.step(edit rng)
+    restated.extend(model.events[done..])
+    for team in model.teams {
+      restated.push("{model.stamp()} lineup {team.code} {as_places(team.on_court, 4, edit rng)}")
+    }
+  }
+
+  model.write("end")
+  restated.push("{model.stamp()} end")
+  plain = record.of(model.log(edit rng).join("\n"))
+  padded = record.of(Model { ..model, events: restated }.log(edit rng).join("\n"))
+  expect padded.text.cut_text("== Play by play").0 == plain.text.cut_text("== Play by play").0
+  expect padded.is_over_limit == plain.is_over_limit
+}
+
 // Any action at all by this team, and whether it could happen now.
 fn ModelTeam.any_action(self, now: Text, edit rng: random.Rng) -> (Text, Bool) {
   number = rng.below(squad_size)
   has_scored = @scored_at.has(now)
-  match rng.below(7) {
+  match rng.below(9) {
     0 => (
       "goal {@code} {number}",
       @on_court.has(number) and not @is_boxed(number) and not has_scored,
@@ -434,6 +471,16 @@ fn ModelTeam.any_action(self, now: Text, edit rng: random.Rng) -> (Text, Bool) {
     1 => ("penalty {@code} {number}", @on_court.has(number))
     2 => ("release {@code} {number}", @is_boxed(number))
     3 => ("goal {@code}", @can_score() and not has_scored)
+    4 | 5 => {
+      count = [3, 4, 4, 4, 4, 5][rng.below(6)]
+      var named = some_of(@on_court + @bench(), count - rng.below(2), edit rng)
+      if rng.below(4) == 0 { named[0] = rng.below(squad_size + 1) }
+      is_possible = count == 4
+        and Set.of(named).size == named.size
+        and named.all(player => player < squad_size)
+        and @box.all(sentence => named.has(sentence.number))
+      ("lineup {@code} {as_places(named, count, edit rng)}", is_possible)
+    }
     else => {
       count = 1 + rng.below(3)
       off = mostly_from(@on_court, count, edit rng)

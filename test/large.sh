@@ -36,3 +36,13 @@ test "$(grep -c '^Line .* changed line ' out)" = 594
 { cat log; echo 'game Replay'; } > replay
 "$PROGRAM" --circuit log replay > out
 grep -qx 'Total  *2  19796:42  117612  *1188  +116424' out
+
+# The same game, with each substitution typed as a lineup.
+awk '$3 == "sub" {
+  print $1, $2, "lineup A", ($6 + 1) % 100, ($6 + 2) % 100, ($6 + 3) % 100, $8
+  next
+} { print }' log > lineups
+"$PROGRAM" log | grep -v ' sub A ' > expected
+"$PROGRAM" lineups > out
+test "$(grep -c ' lineup A ' out)" = 59400
+grep -v ' lineup A ' out | cmp - expected

@@ -130,6 +130,12 @@ pub fn Court.substitute(edit self, change: Substitution, stamp: Stamp) {
 
 // Naming the lineup that's already there isn't a change, so its spell keeps its date.
 pub fn Court.line_up(edit self, named: Lineup, stamp: Stamp) {
+  claim @spells == old @spells and @total == old @total and identical(@box, old @box)
+  claim succeeds == every penalty in @box.pending { has_number(named.players, penalty.number) }
+  claim if succeeds { @lineup == named }
+  claim if named == old @lineup { succeeds and identical(self, old self) }
+  claim if succeeds and named != old @lineup { @changed_at == stamp }
+
   if named != @lineup { @change_to(named, stamp) }
 }
 

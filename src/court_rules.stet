@@ -52,6 +52,11 @@ pub spec fn after_action(team: TeamState, side: Side, event: Event) -> TeamState
       players: substituted(team.players, change),
       changed_at: event.stamp,
     }
+    :lineup(by, call) if by == side and call.lineup.players != team.players => TeamState {
+      ..team,
+      players: call.lineup.players,
+      changed_at: event.stamp,
+    }
     :penalty(by, penalty) if by == side => TeamState { ..team, box: team.box + [penalty] }
     :release(by, player) if by == side => TeamState {
       ..team,
@@ -70,6 +75,9 @@ pub spec fn allows(team: TeamState, side: Side, action: Action) -> Bool {
       not is_in_box(team.box, player.number)
     }
     :sub(by, change) if by == side => can_substitute(team.players, team.box, change)
+    :lineup(by, call) if by == side => every penalty in team.box {
+      has_number(call.lineup.players, penalty.number)
+    }
     :penalty(by, penalty) if by == side => has_number(team.players, penalty.number)
     :release(by, player) if by == side => is_in_box(team.box, player.number)
     else => true

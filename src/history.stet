@@ -2,7 +2,7 @@
 // `at` counts the events that are done, so it means "just before event number `at`".
 import ./clock { Stamp }
 import ./court_rules { TeamState, after_action, after_clock, allows, can_reach }
-import ./lineup { Player, breaks_limit }
+import ./lineup { Lineup, Player, breaks_limit }
 import ./log { Log }
 import ./roster { Side }
 
@@ -113,11 +113,38 @@ pub proof fn stretches_are_what_played(log: Log, side: Side, players: [Player], 
   if end > 0 { stretches_are_what_played(log, side, players, end - 1) }
 }
 
-// Only a team's own substitution changes who counts toward its limit. A penalty never does.
+// Only a team's own `sub` or `lineup` changes who counts toward its limit. A penalty never does.
 pub proof fn only_substitutions_change_lineups(log: Log, side: Side, at: Int) {
   require 0 <= at < log.events.size
   claim on_court(log, side, at + 1) == on_court(log, side, at)
-    or (log.events[at].action is :sub(by, _) and by == side)
+    or (log.events[at].action is :sub(by, _) | :lineup(by, _) and by == side)
+}
+
+// After a `lineup` line, the players on court are the ones that it names, and nobody else.
+pub proof fn those_named_are_on_court(log: Log, side: Side, at: Int) {
+  require 0 <= at < log.events.size
+  claim if log.events[at].action is :lineup(by, call) and by == side {
+    every player: Player {
+      on_court(log, side, at + 1).has(player) == call.named.has(player)
+    }
+  }
+}
+
+// If it names those who are already there, in any order, nothing happens but the play up to it.
+pub proof fn naming_the_same_lineup_changes_nothing(log: Log, side: Side, at: Int, now: Lineup) {
+  require 0 <= at < log.events.size, now.players == on_court(log, side, at)
+  claim if log.events[at].action is :lineup(by, call)
+      and by == side
+      and (every player: Player { call.named.has(player) == now.players.has(player) }) {
+    every either: Side {
+      team(log, either, at + 1) == after_clock(team(log, either, at), gap(log, at))
+    }
+  }
+
+  if log.events[at].action is :lineup(_, call)
+      and (every player: Player { call.named.has(player) == now.players.has(player) }) {
+    lineup.same_players_make_one_lineup(call.lineup, now)
+  }
 }
 
 // Whether or not the line names its scorer, somebody was on court and out of the box to score it.

@@ -2,6 +2,7 @@
 import ./header { Limit }
 import ./lines { Problem }
 import ./points { Class }
+import ./substitution_rules as rules
 
 pub const places = 4
 
@@ -14,6 +15,13 @@ pub type Lineup { pub readonly players: List<Player> = [] }
   // There's no fifth player, and nobody is on court twice.
   claim @players.size <= places
   claim every i in 1..@players.size { @players[i - 1].number < @players[i].number }
+
+pub proof fn same_players_make_one_lineup(a: Lineup, b: Lineup) {
+  require every player: Player { a.players.has(player) == b.players.has(player) }
+  claim a.players == b.players
+
+  same_members_sorted(a.players, b.players, (one, other) => one.number < other.number)
+}
 
 pub fn Lineup.empty() -> Lineup { Lineup {} }
 
@@ -58,12 +66,20 @@ pub fn Lineup.remove(edit self, number: Int) {
 
 // The places of a `lineup` line in the order typed, and the lineup that they make.
 pub type RollCall { pub readonly named: List<Player?>, pub readonly lineup: Lineup }
+  claim @named.size == 4
+  claim every player: Player { @lineup.players.has(player) == @named.has(player) }
 
 pub fn RollCall.of(take named: List<Player?>) -> RollCall {
   require named.size == places
+  claim succeeds == rules.can_come_on([], old named)
+  claim if succeeds { result.named == old named }
 
   var lineup = Lineup.empty()
-  for place in named {
+  for at, place in named {
+    invariant lineup.players.size <= at
+    invariant rules.can_come_on([], named[..at])
+    invariant every player: Player { lineup.players.has(player) == named[..at].has(player) }
+
     if place is some(player) {
       if lineup.has(player.number) { fail Problem { message: "{player.number} is named twice" } }
       lineup.add(player)

@@ -76,7 +76,6 @@ pub fn RollCall.of(take named: List<Player?>) -> RollCall {
 
   var lineup = Lineup.empty()
   for at, place in named {
-    invariant lineup.players.size <= at
     invariant rules.can_come_on([], named[..at])
     invariant every player: Player { lineup.players.has(player) == named[..at].has(player) }
 

@@ -557,6 +557,12 @@ const breaches_report = """
   a.txt  OWL   P1 6:20  1 3 8 14     8.5      8.0  1:35    1        0   +1
   b.txt  OWL   P1 7:00  1 6 8 14     8.5      8.0  0:30    0        1   -1
 
+  == Limit differences ==
+  Log    Limit   Cap
+  a.txt    8.0  none
+  b.txt    8.0  none
+  c.txt    8.5  none
+
   == Harbour Hawks: lineups ==
   Lineup      Games   Time  For  Against  +/-
   2 4 7 11        2  26:00    1        1    0
@@ -1108,5 +1114,145 @@ test "a circuit's logs can have lineup lines" with scenarios {
   expect_circuit([("a.txt", whole_changes_log), ("b.txt", restated_log)], CommandResult {
     exit_code: 1,
     stdout: lineups_report,
+  })
+}
+
+const four_hawks = """
+  team HAW Harbour Hawks
+  player HAW 2 0.5 Tom
+  player HAW 4 2.0 Kofi
+  player HAW 7 3.0 Ravi
+  player HAW 11 2.5 Al
+  start HAW 2 4 7 11
+
+  """
+
+const five_owls = """
+  team OWL Valley Owls
+  player OWL 1 1.0 Sam
+  player OWL 3 2.0 Ian
+  player OWL 6 2.0 Max
+  player OWL 8 3.0 Dan
+  player OWL 14 2.5 Yuki
+  start OWL 1 3 6 8
+
+  """
+
+const two_limits_report = """
+  == Standings ==
+  Place  Team  Name           Games  Won  Drawn  Lost  For  Against  +/-  Points
+      1  HAW   Harbour Hawks      2    1      0     1    1        1    0       2
+      1  OWL   Valley Owls        2    1      0     1    1        1    0       2
+
+  == Games ==
+  sun.txt  HAW  0  OWL  1  Final
+  sat.txt  HAW  1  OWL  0  Final
+
+  == Limit ==
+  Every lineup that played was within its limit.
+
+  == Limit differences ==
+  Log      Limit   Cap
+  sun.txt    8.5  none
+  sat.txt    8.0  none
+
+  == Roster differences ==
+  Team  No.  Log      Name         Class  Allowance
+  HAW     4  sun.txt  Kofi           2.0
+  HAW     4  sat.txt  Kofi Mensah    2.0
+
+  == Harbour Hawks: lineups ==
+  Lineup    Games   Time  For  Against  +/-
+  2 4 7 11      2  64:00    1        1    0
+  Total         2  64:00    1        1    0
+
+  == Harbour Hawks: players ==
+  No.  Name  Games   Time  In box  Goals  +/-
+    2  Tom       2  64:00              0    0
+    4  Kofi      2  64:00              0    0
+    7  Ravi      2  64:00              1    0
+   11  Al        2  64:00              0    0
+
+  == Valley Owls: lineups ==
+  Lineup    Games   Time  For  Against  +/-
+  1 3 6 8       2  40:00    0        1   -1
+  1 3 8 14      1  24:00    1        0   +1
+  Total         2  64:00    1        1    0
+
+  == Valley Owls: players ==
+  No.  Name  Games   Time  In box  Goals  +/-
+    1  Sam       2  64:00              0    0
+    3  Ian       2  64:00              0    0
+    6  Max       2  40:00              0   -1
+    8  Dan       2  64:00              0    0
+   14  Yuki      1  24:00              1   +1
+
+  """
+
+test "a circuit says that one log has another limit" with scenarios {
+  sun = "limit 8.5\n"
+    + four_hawks
+    + five_owls
+    + "P2 8:00 sub OWL off 6 on 14\nP2 5:00 goal OWL 14\nP4 0:00 end\n"
+  sat = "limit 8\n"
+    + four_hawks.replace("Kofi", "Kofi Mensah")
+    + five_owls
+    + "P1 7:31 goal HAW 7\nP4 0:00 end\n"
+  expect_circuit([("sun.txt", sun), ("sat.txt", sat)], CommandResult { stdout: two_limits_report })
+}
+
+const missing_cap_report = """
+  == Standings ==
+  Place  Team  Name           Games  Won  Drawn  Lost  For  Against  +/-  Points
+      1  HAW   Harbour Hawks      2    2      0     0    2        0   +2       4
+      2  OWL   Valley Owls        2    0      0     2    0        2   -2       0
+
+  == Games ==
+  a.txt  HAW  1  OWL  0  Final
+  b.txt  OWL  0  HAW  1  Final
+  c.txt  HAW  0  OWL  1  Unfinished at P1 7:00
+
+  == Limit ==
+  Every lineup that played was within its limit.
+
+  == Limit differences ==
+  Log    Limit   Cap
+  a.txt    8.0   9.5
+  b.txt    8.0   9.5
+  c.txt    8.0  none
+
+  == Harbour Hawks: lineups ==
+  Lineup    Games   Time  For  Against  +/-
+  2 4 7 11      2  64:00    2        0   +2
+  Total         2  64:00    2        0   +2
+
+  == Harbour Hawks: players ==
+  No.  Name  Games   Time  In box  Goals  +/-
+    2  Tom       2  64:00              0   +2
+    4  Kofi      2  64:00              1   +2
+    7  Ravi      2  64:00              1   +2
+   11  Al        2  64:00              0   +2
+
+  == Valley Owls: lineups ==
+  Lineup   Games   Time  For  Against  +/-
+  1 3 6 8      2  64:00    0        2   -2
+  Total        2  64:00    0        2   -2
+
+  == Valley Owls: players ==
+  No.  Name  Games   Time  In box  Goals  +/-
+    1  Sam       2  64:00              0   -2
+    3  Ian       2  64:00              0   -2
+    6  Max       2  64:00              0   -2
+    8  Dan       2  64:00              0   -2
+   14  Yuki      0   0:00              0    0
+
+  """
+
+test "a circuit says that one log has no cap, even if it's unfinished" with scenarios {
+  a = "limit 8.0\ncap 9.5\n" + four_hawks + five_owls + "P1 7:31 goal HAW 7\nP4 0:00 end\n"
+  b = "limit 8.0\ncap 9.5\n" + five_owls + four_hawks + "P1 6:00 goal HAW 4\nP4 0:00 end\n"
+  c = "limit 8.0\n" + four_hawks + five_owls + "P1 7:00 goal OWL 8\n"
+  expect_circuit([("a.txt", a), ("b.txt", b), ("c.txt", c)], CommandResult {
+    stdout: missing_cap_report,
   })
 }

@@ -20,6 +20,13 @@ fn codes_of(ranked: [Standing]) -> Codes {
 pub fn report(fixtures: [Fixture]) -> Text {
   claim result.contains(limit_check(fixtures, codes_of(standings.of(fixtures))))
 
+  // If any two games were judged by different limits or caps, the report shows every log's.
+  claim every one in fixtures, other in fixtures {
+    if one.typed.header.limit != other.typed.header.limit {
+      result.contains(limit_differences(fixtures))
+    }
+  }
+
   ranked = standings.of(fixtures)
   codes = codes_of(ranked)
   var sections: List<Text> = [
@@ -133,6 +140,17 @@ fn breach_rows(game: Fixture, codes: Codes) -> List<List<Text>> {
   rows = record.breach_rows(game.typed.header, codes[game.typed.teams.home.key()], game.played.home)
     + record.breach_rows(game.typed.header, codes[game.typed.teams.away.key()], game.played.away)
   rows.map(row => [game.file] + row)
+}
+
+fn limit_differences(fixtures: [Fixture]) -> Text {
+  var rows: List<List<Text>> = [["Log", "Limit", "Cap"]]
+  for game in fixtures {
+    limit = game.typed.header.limit
+    cap = if limit.cap is some(most) { points.show(most) } else { "none" }
+    rows.push([game.file, points.show(limit.base), cap])
+  }
+
+  section("Limit differences", columns("LRR", rows))
 }
 
 fn difference_table(rows: [List<Text>]) -> Text {

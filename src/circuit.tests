@@ -47,6 +47,34 @@ test "a lineup that hasn't played yet leaves the all-clear" {
   expect section_of("Limit", [opening + breach]) == "Every lineup that played was within its limit."
 }
 
+test "limits are listed just if a corrected log's limit or cap differs, wherever it is" {
+  usual = opening + "cap 9.5\n"
+  (correction, cells) = each(
+    ("", "8.0 9.5"),
+    ("fix 1 limit 8", "8.0 9.5"),
+    ("fix 2 allowance female 1.0", "8.0 9.5"),
+    ("fix 1 limit 8.5\nvoid 22", "8.0 9.5"),
+    ("fix 1 limit 8.5", "8.5 9.5"),
+    ("fix 21 cap 18", "8.0 18.0"),
+    ("void 21", "8.0 none"),
+  )
+  at = each(0..3)
+  var logs: List<Text> = [usual + end, usual]
+  logs.insert(at, usual + correction + "\n" + each(end, ""))
+  listed = section_of("Limit differences", logs)
+  if cells == "8.0 9.5" {
+    expect listed == "no such section"
+  } else {
+    expect listed.lines()[1..].map(row => row.words().list().join(" "))
+      == List.filled_by(3, file => "{file + 1} {if file == at { cells } else { "8.0 9.5" }}")
+  }
+}
+
+test "a missing cap differs from any cap, even one that changes nothing" {
+  logs: List<Text> = [opening, opening + "cap {each(8, 18)}"]
+  expect section_of("Limit differences", logs).lines().size == 3
+}
+
 // A finished game with a result such as "A 2 B 1".
 fn log_of(result: Str) -> Text {
   [home, scored, away, conceded] = result.words().list() else panic("a result has four words")

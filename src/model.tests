@@ -696,6 +696,17 @@ fn ModelCircuit.limit_check(self) -> List<Text> {
   if rows.size > 2 { rows } else { ["Every lineup that played was within its limit."] }
 }
 
+fn ModelCircuit.limit_differences(self) -> List<Text> {
+  limits = @games.map(game => {
+    "{game.header.limit.to_fixed(1)} {game.header.cap.map(cap => cap.to_fixed(1)) else "none"}"
+  })
+
+  if Set.of(limits).size == 1 { return [] }
+  var rows: List<Text> = ["", "== Limit differences ==", "Log Limit Cap"]
+  for file, limit in limits { rows.push("{file} {limit}") }
+  rows
+}
+
 fn ModelCircuit.differences(self, key: Str) -> List<Text> {
   var rows = List<Text>()
   for number in 0..squad_size {
@@ -751,7 +762,7 @@ fn ModelCircuit.report(self) -> List<Text> {
   }
 
   rows += ["", "== Limit =="]
-  rows += @limit_check()
+  rows += @limit_check() + @limit_differences()
   keys = @groups().flat_map(group => group)
   differences = keys.flat_map(key => @differences(key))
   if not differences.is_empty() {

@@ -24,6 +24,7 @@
 12. Every breach in any game's record is in the circuit's report.
 13. After a `lineup` line is accepted, the players on court are the ones that it names.
 14. A log with no `lineup` line gives the same record and exit code as before there was one.
+15. A circuit whose logs differ in limit or cap always says so.
 
 ## Other rules
 - A scorer types the format that README.md defines.

@@ -34,6 +34,7 @@ pub fn report(fixtures: [Fixture]) -> Text {
     section("Games", columns("LLRLRL", fixtures.map(game => game_row(game, codes)))),
     limit_check(fixtures, codes),
   ]
+  if has_limit_differences(fixtures) { sections.push(limit_differences(fixtures)) }
   differences = ranked.flat_map(standing => difference_rows(standing.team))
   if not differences.is_empty() {
     sections.push(section("Roster differences", difference_table(differences)))
@@ -41,6 +42,9 @@ pub fn report(fixtures: [Fixture]) -> Text {
 
   for standing in ranked {
     invariant sections.size > 2 and sections[2] == limit_check(fixtures, codes)
+    invariant if has_limit_differences(fixtures) {
+      sections.size > 3 and sections[3] == limit_differences(fixtures)
+    }
 
     team = standing.team
     sections.push(section("{team.name()}: lineups", lineup_table(team)))
@@ -48,6 +52,10 @@ pub fn report(fixtures: [Fixture]) -> Text {
   }
 
   proof record.joined_has_each_part(sections, "\n", 2)
+  prove if sections.size > 3 { sections.join("\n").contains(sections[3]) } by {
+    record.joined_has_each_part(sections, "\n", 3)
+  }
+
   sections.join("\n")
 }
 
@@ -140,6 +148,10 @@ fn breach_rows(game: Fixture, codes: Codes) -> List<List<Text>> {
   rows = record.breach_rows(game.typed.header, codes[game.typed.teams.home.key()], game.played.home)
     + record.breach_rows(game.typed.header, codes[game.typed.teams.away.key()], game.played.away)
   rows.map(row => [game.file] + row)
+}
+
+fn has_limit_differences(fixtures: [Fixture]) -> Bool {
+  fixtures.any(game => game.typed.header.limit != fixtures[0].typed.header.limit)
 }
 
 fn limit_differences(fixtures: [Fixture]) -> Text {

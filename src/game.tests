@@ -181,9 +181,14 @@ test "the game is rebuilt from the corrected lines" {
   expect refusal(breach + "; fix 22 P1 4:00 goal A 4") == "24: 4 isn't on court"
 }
 
-fn repeated(line: Int, first: Int, to_void: Int) -> Text {
+fn repeated(line: Int, first: Int, to_void: Int, fixes: Str = "") -> Text {
   "{line}: A already has a goal at P1 7:31, from line {first}. "
-    + "Type 'void {to_void}', or fix the clock if this is another goal"
+    + (if fixes == "" { "Type" } else { "{fixes}Otherwise type" })
+    + " 'void {to_void}', or fix the clock if this is another goal"
+}
+
+fn replaced(fix: Int, target: Int, was: Str) -> Text {
+  "Line {fix} replaced line {target}, '{was}'. If that was the wrong line, type 'void {fix}'. "
 }
 
 test "a team's second goal at one clock is refused, whoever scored and whatever is between" {
@@ -199,11 +204,32 @@ test "a goal that a correction repeats is refused, with the void that strikes it
   (script, message, void) = each(
     ("P1 7:31 goal A; insert after 21 P1 7:31 goal A", repeated(22, 21, 22), "void 22"),
     ("P1 7:31 goal A; insert after 20 P1 7:31 goal A", repeated(21, 22, 21), "void 21"),
-    ("P1 7:31 goal A; P1 7:31 goal B; fix 22 P1 7:31 goal A", repeated(23, 21, 22), "void 22"),
-    ("P1 7:40 goal A; P1 7:31 goal A; fix 21 P1 7:31 goal A", repeated(22, 23, 22), "void 22"),
+    (
+      "P1 7:31 goal A; P1 7:31 goal B; fix 22 P1 7:31 goal A",
+      repeated(23, 21, 22, replaced(23, 22, "P1 7:31 goal B")),
+      "void 22",
+    ),
+    (
+      "P1 7:40 goal A; P1 7:31 goal A; fix 21 P1 7:31 goal A",
+      repeated(22, 23, 22, replaced(23, 21, "P1 7:40 goal A")),
+      "void 22",
+    ),
   )
   expect refusal(script) == message
   expect lineups(game_of("{script}; {void}").home) == ["1 2 3 4: 0:29 1-0"]
+}
+
+test "if both goals come from a fix, the earlier goal's is named first, whatever each replaced" {
+  was = each("P1 7:31 goal A 1", "player A 9 1.0", "oops")
+  expect refusal("{was}; P1 7:00 goal B; fix 22 P1 7:31 goal A; fix 21 P1 7:31 goal A")
+    == repeated(23, 24, 22, replaced(24, 21, was) + replaced(23, 22, "P1 7:00 goal B"))
+}
+
+test "only a fix that's in effect is named, with the line as it was first typed" {
+  script = "P1 7:31 goal A; P1 7:31 goal A 1; fix 22 P1 7:00 goal A; "
+  expect refusal(script + "void 23") == repeated(22, 21, 22)
+  expect refusal(script + "fix 22 P1 7:31 goal A 2")
+    == repeated(24, 21, 22, replaced(24, 22, "P1 7:31 goal A 1"))
 }
 
 test "a lineup line puts on court the players that it names, whoever was there" {

@@ -1256,3 +1256,16 @@ test "a circuit says that one log has no cap, even if it's unfinished" with scen
     stdout: missing_cap_report,
   })
 }
+
+test "a goal that a miscounted fix repeats is refused with the line that it replaced"
+    with scenarios {
+  with_tool(() => {
+    expect run_command("", input: example_log.utf8_lossy() + "fix 43 P3 5:05 goal OWL 3\n")
+      == refused(
+        "line 50: OWL already has a goal at P3 5:05, from line 42. "
+          + "Line 50 replaced line 43, 'P3 4:45 sub OWL off 1 on 10'. "
+          + "If that was the wrong line, type 'void 50'. "
+          + "Otherwise type 'void 43', or fix the clock if this is another goal"
+      )
+  })
+}

@@ -577,6 +577,31 @@ test "a corrected log gives the same record as one that was typed right" (seed: 
   expect corrected.is_over_limit == clean.is_over_limit
 }
 
+test "if a miscounted fix repeats a goal, the first advice gives the true game back" (seed: u64) {
+  var rng = random.new(seed)
+  model = random_game(edit rng)
+  log = model.log(edit rng)
+  clean = record.of(log.join("\n"))
+  for meant, goal in log {
+    if not goal.contains(" goal ") { continue }
+
+    for hit in max(meant - 2, 0)..min(meant + 3, log.size) {
+      if hit == meant { continue }
+
+      typed = log.join("\n") + "\nfix {hit + 1} {goal}\n"
+      refusal = mistakes_of(() => record.of(typed))
+
+      // The loss of any line but the next event may be a mistake that's found sooner.
+      is_next_event = hit == meant + 1 and model.events.has(log[hit])
+      if is_next_event or refusal.contains("already has a goal") {
+        advice = refusal.split('\'').first_where(quoted => quoted.starts_with("void ")) else ""
+        expect record.of(typed + advice).text.cut_text("\n== Corrections").0 == clean.text
+        expect refusal.contains("line {hit + 1}, '{log[hit]}'")
+      }
+    }
+  }
+}
+
 // Every way that Unicode lets a line end. The first two are the ones that have to work.
 const line_ends: List<Text> = [
   "\n",

@@ -62,7 +62,11 @@
 - Fixing or voiding a blank line or a comment is refused. An inserted line stays even if the line
   that it follows is voided, and several after one line keep the order they were typed in.
 - A mistake in a corrected or inserted line is reported at the line of the correction.
-- Mistakes are reported a stage at a time: corrections, unknown lines, header, teams, players,
+- The message for a repeated goal says, of each of the two goals that comes from a `fix`, which line
+  that replaced and how to undo it. The earlier goal comes first.
+- A line that was fixed more than once is quoted as it was first typed. Voiding its last fix brings
+  back the one before.
+ at a time: corrections, unknown lines, header, teams, players,
   starting lineups, then events. Of the events that couldn't have happened, only the first is.
 - The log has to be UTF-8, and its lines end with LF or CR LF. Another line break inside a line,
   such as a lone CR, is refused, even in a comment. A correction can't mend either mistake.

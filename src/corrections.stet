@@ -231,9 +231,7 @@ pub fn apply(typed: [Line], corrections: [Correction]) -> List<Line> {
   corrected
 }
 
-// The line to void, to strike out the corrected line with this number. Voiding a fix would only
-// bring back what it replaced.
-pub fn line_to_void(number: Int, in_effect: [Correction]) -> Int {
-  fix = in_effect.first_where(found => found.line == number and found.change is :fix(_))
-  fix?.target else number
+// The fix that the corrected line with this number comes from, if it comes from one.
+pub fn fix_behind(number: Int, in_effect: [Correction]) -> read Correction? {
+  in_effect.first_where(found => found.line == number and found.change is :fix(_))
 }

@@ -105,10 +105,21 @@ pub fn replay(log: Log) -> Game {
 }
 
 fn repeated_goal(log: Log, side: Side, goal: Event, first_line: Int) -> Text {
+  // A fix may have named the wrong line, and then it's the fix that has to go.
+  var fixes = ""
+  for line in [first_line, goal.line] {
+    if corrections.fix_behind(line, log.corrections) is some(fix) {
+      fixes.add("Line {line} replaced line {fix.target}, '{fix.was}'. ")
+      fixes.add("If that was the wrong line, type 'void {line}'. ")
+    }
+  }
+
+  // Voiding a fix of the right line would only bring back what it replaced.
+  to_void = corrections.fix_behind(goal.line, log.corrections)?.target else goal.line
   stamp = log.header.timing.stamp_text(goal.stamp)
   "{log.teams.on(side).code} already has a goal at {stamp}, from line {first_line}. "
-    + "Type 'void {corrections.line_to_void(goal.line, log.corrections)}', "
-    + "or fix the clock if this is another goal"
+    + (if fixes.is_empty() { "Type" } else { "{fixes}Otherwise type" })
+    + " 'void {to_void}', or fix the clock if this is another goal"
 }
 
 // A lineup is listed if it played, with the time and the goals from when it was on court.

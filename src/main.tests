@@ -1269,3 +1269,75 @@ test "a goal that a miscounted fix repeats is refused with the line that it repl
       )
   })
 }
+
+const ridge_elks = """
+  team ELK Ridge Elks
+  player ELK 1 2.0 Bo
+  player ELK 2 2.0 Cy
+  player ELK 3 2.0 Di
+  player ELK 4 2.0 Ed
+  start ELK 1 2 3 4
+
+  """
+
+const called_off_report = """
+  == Standings ==
+  Place  Team  Name           Games  Won  Drawn  Lost  For  Against  +/-  Points
+      1  OWL   Valley Owls        2    1      1     0    1        0   +1       3
+      2  HAW   Harbour Hawks      2    0      1     1    0        1   -1       1
+      3  ELK   Ridge Elks         0    0      0     0    0        0    0       0
+
+  == Games ==
+  off.txt     HAW  0  ELK  0  Ended early at P1 8:00
+  goal.txt    HAW  0  OWL  1  Ended early at P1 8:00
+  second.txt  HAW  0  OWL  0  Ended early at P1 7:59
+
+  == Limit ==
+  Every lineup that played was within its limit.
+
+  == Valley Owls: lineups ==
+  Lineup   Games  Time  For  Against  +/-
+  1 3 6 8      2  0:01    1        0   +1
+  Total        2  0:01    1        0   +1
+
+  == Valley Owls: players ==
+  No.  Name  Games  Time  In box  Goals  +/-
+    1  Sam       2  0:01              0   +1
+    3  Ian       2  0:01              0   +1
+    6  Max       2  0:01              0   +1
+    8  Dan       2  0:01              0   +1
+   14  Yuki      0  0:00              0    0
+
+  == Harbour Hawks: lineups ==
+  Lineup    Games  Time  For  Against  +/-
+  2 4 7 11      2  0:01    0        1   -1
+  Total         2  0:01    0        1   -1
+
+  == Harbour Hawks: players ==
+  No.  Name  Games  Time  In box  Goals  +/-
+    2  Tom       2  0:01              0   -1
+    4  Kofi      2  0:01              0   -1
+    7  Ravi      2  0:01              0   -1
+   11  Al        2  0:01              0   -1
+
+  == Ridge Elks: lineups ==
+  Lineup  Games  Time  For  Against  +/-
+  Total       0  0:00    0        0    0
+
+  == Ridge Elks: players ==
+  No.  Name  Games  Time  In box  Goals  +/-
+    1  Bo        0  0:00              0    0
+    2  Cy        0  0:00              0    0
+    3  Di        0  0:00              0    0
+    4  Ed        0  0:00              0    0
+
+  """
+
+test "a called-off game doesn't count, but one with a second or a goal does" with scenarios {
+  off = "limit 8.0\n" + four_hawks + ridge_elks + "P1 8:00 end\n"
+  goal = "limit 8\n" + four_hawks + five_owls + "P1 8:00 goal OWL\nP1 8:00 end\n"
+  second = "limit 8.5\n" + four_hawks + five_owls + "P1 7:59 end\nfix 1 limit 8.0\n"
+  expect_circuit([("off.txt", off), ("goal.txt", goal), ("second.txt", second)], CommandResult {
+    stdout: called_off_report,
+  })
+}

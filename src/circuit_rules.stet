@@ -1,4 +1,5 @@
 // What a circuit's games add up to, for claims. None of this is built into the program.
+import ./court { Tally }
 import ./entrant { Appearance }
 import ./fixture { Fixture }
 
@@ -7,11 +8,11 @@ pub spec fn appearances_in(fixtures: [Fixture]) -> [Appearance] {
   fixtures.flat_map(game => [Appearance { game, side: :home }, Appearance { game, side: :away }])
 }
 
-// This team's part in each game that has an `end`.
+// This team's part in each game that has an `end`, and at least one second or one goal.
 pub spec fn counted(fixtures: [Fixture], key: Str) -> [Appearance] {
   appearances_in(fixtures)
     .filter(part => part.team().key() == key)
-    .filter(part => part.game.played.has_ended)
+    .filter(part => part.game.played.has_ended and part.court().total != Tally {})
 }
 
 pub spec fn has_team(fixtures: [Fixture], key: Str) -> Bool {

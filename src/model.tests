@@ -655,12 +655,14 @@ fn ModelCircuit.shown(self, key: Str) -> Text {
   @games.flat_map(game => game.teams.filter(team => team.key() == key))[0].code
 }
 
-// The team's side of each of its finished games against these opponents.
+fn Model.counts(self) -> Bool { @has_ended and not @teams[0].plays.is_empty() }
+
+// The team's side of each game that counts, against these opponents.
 fn ModelCircuit.sides(self, key: Str, opponents: [Text] = circuit_codes) -> List<ModelTeam> {
   var sides = List<ModelTeam>()
   for game in @games {
     for side, team in game.teams {
-      if game.has_ended and team.key() == key and opponents.has(game.teams[1 - side].key()) {
+      if game.counts() and team.key() == key and opponents.has(game.teams[1 - side].key()) {
         sides.push(team)
       }
     }
@@ -829,5 +831,30 @@ test "the order of a circuit's files changes no total and no place" (seed: u64) 
   before = totals_and_places(circuit.report(fixtures))
   rng.shuffle(edit fixtures)
   expect before.size >= 5
+  expect totals_and_places(circuit.report(fixtures)) == before
+}
+
+// It ends at the tip-off, after any events but a goal.
+fn called_off_game(edit rng: random.Rng, home: Str, away: Str) -> Model {
+  var model = Model.new(edit rng, [home, away])
+  for _ in 0..rng.below(10) {
+    var next = copy model
+    next.step(edit rng)
+    if next.teams[0].plays.is_empty() { model = next }
+  }
+
+  model.has_ended = true
+  model.write("end")
+  model
+}
+
+test "a game that wasn't played changes no total and no place" (seed: u64) {
+  var rng = random.new(seed)
+  model = random_circuit(edit rng)
+  var fixtures = model.games.map(game => fixture.read("log", game.log(edit rng).join("\n")))
+  before = totals_and_places(circuit.report(fixtures))
+  codes = some_of(model.groups().flatten(), 2, edit rng)
+  log = called_off_game(edit rng, codes[0], codes[1]).log(edit rng).join("\n")
+  fixtures.insert(rng.below(fixtures.size + 1), fixture.read("off", log))
   expect totals_and_places(circuit.report(fixtures)) == before
 }

@@ -50,6 +50,11 @@ pub fn of(fixtures: [Fixture]) -> List<Standing> {
     identical(row.team.finished(), counted(fixtures, row.team.key))
   }
 
+  // No team gets anything from a game in which none of its lineups played.
+  claim every row in result {
+    every part in row.team.finished() { part.court().spells.size > 0 }
+  }
+
   claim every row in result { row.rank.fields() == merit(fixtures, row.team.key) }
   claim every row in result {
     row.place == 1 + result.count(other => other.rank.fields() > row.rank.fields())

@@ -18,13 +18,14 @@
 7. A log that contradicts itself gets no record, and I'm told which line to look at.
 8. No record credits a team with two goals at the same period and clock.
 9. No record rests on a limit or a cap above 18.0, an allowance above 2.0 or a class above 4.5.
-10. Every total of a circuit is the sum of the finished games' own records, each counted once. So a
+10. Every total of a circuit is the sum of the records of the games that count, each once. So a
     team's lineups add up to its playing time, and to its goals for and against in the standings.
 11. The order of a circuit's files changes no total and no place.
 12. Every breach in any game's record is in the circuit's report.
 13. After a `lineup` line is accepted, the players on court are the ones that it names.
 14. A log with no `lineup` line gives the same record and exit code as before there was one.
 15. A circuit whose logs differ in limit or cap always says so.
+16. A game that wasn't played adds nothing to any points or total.
 
 ## Other rules
 - A scorer types the format that README.md defines.

@@ -7,7 +7,7 @@ import ./roster { Member }
 pub data Listing {
   file: Str,
   member: read Member,
-  is_finished: Bool,
+  game_counts: Bool,
   has_played: Bool,  // even for 0:00
   tally: Tally,
   seconds_in_box: Int,
@@ -26,7 +26,7 @@ pub fn all_in(team: Entrant) -> List<Career> {
       all.push(Listing {
         file: part.game.file,
         member,
-        is_finished: part.game.played.has_ended,
+        game_counts: part.game.counts(),
         has_played: part.court().spells.any(spell => spell.lineup.has(number)),
         tally: part.court().tally_of(number),
         seconds_in_box: part.court().box.seconds_served(number),
@@ -66,7 +66,7 @@ pub data PlayerTotal {
 pub fn Career.total(self) -> PlayerTotal {
   var total = PlayerTotal {}
   for listing in @listings {
-    if not listing.is_finished { continue }
+    if not listing.game_counts { continue }
     if listing.has_played { total.games += 1 }
     total.tally = total.tally.plus(listing.tally)
     total.seconds_in_box += listing.seconds_in_box

@@ -64,7 +64,7 @@ fn standings_table(ranked: [Standing]) -> Text {
     ["Place", "Team", "Name", "Games", "Won", "Drawn", "Lost", "For", "Against", "+/-", "Points"],
   ]
   for standing in ranked {
-    outcomes = standing.team.finished().map(standings.outcome)
+    outcomes = standing.team.games_that_count().map(standings.outcome)
     total = standing.team.total()
     rows.push([
       "{standing.place}",
@@ -198,7 +198,7 @@ fn lineup_table(team: Entrant) -> Text {
     )
   }
 
-  rows.push(["Total", "{team.finished().size}"] + tally_cells(team.total()))
+  rows.push(["Total", "{team.games_that_count().size}"] + tally_cells(team.total()))
   columns("LRRRRR", rows)
 }
 

@@ -25,8 +25,10 @@ pub fn all_in(fixtures: [Fixture]) -> List<Entrant> {
     (any team in result { team.key == key }) == has_team(fixtures, key)
   }
 
-  // Each finished game counts once for each of its teams, and for no other.
-  claim every team in result { identical(team.finished(), counted(fixtures, team.key)) }
+  // Each game that counts does so once for each of its teams, and for no other.
+  claim every team in result {
+    identical(team.games_that_count(), counted(fixtures, team.key))
+  }
 
   var all = List<Appearance>()
   for at, game in fixtures {
@@ -52,17 +54,16 @@ pub fn Entrant.name(self) -> Text {
   if named is some(part) { part.team().given_name } else { @code() }
 }
 
-// Only a game with an `end` counts.
-pub fn Entrant.finished(self) -> List<Appearance> {
-  @appearances.filter(part => part.game.played.has_ended)
+pub fn Entrant.games_that_count(self) -> List<Appearance> {
+  @appearances.filter(part => part.game.counts())
 }
 
 pub fn Entrant.total(self) -> Tally {
-  claim result.seconds == @finished().sum(part => part.court().total.seconds)
-  claim result.scored == @finished().sum(part => part.court().total.scored)
-  claim result.conceded == @finished().sum(part => part.court().total.conceded)
+  claim result.seconds == @games_that_count().sum(part => part.court().total.seconds)
+  claim result.scored == @games_that_count().sum(part => part.court().total.scored)
+  claim result.conceded == @games_that_count().sum(part => part.court().total.conceded)
 
   var total = Tally {}
-  for part in @finished() { total = total.plus(part.court().total) }
+  for part in @games_that_count() { total = total.plus(part.court().total) }
   total
 }

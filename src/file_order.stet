@@ -12,7 +12,7 @@ pub proof fn changes_no_place(a: [Fixture], b: [Fixture]) {
       if one.team.key == other.team.key {
         one.place == other.place
           and one.rank == other.rank
-          and is_permutation(one.team.finished(), other.team.finished())
+          and is_permutation(one.team.games_that_count(), other.team.games_that_count())
       }
     }
   }
@@ -43,9 +43,9 @@ pub proof fn changes_no_place(a: [Fixture], b: [Fixture]) {
   }
 }
 
-// By the lemma above, a team has the same finished games in any order of the files.
+// By the lemma above, the same games count for a team in any order of the files.
 pub proof fn changes_no_total(one: Entrant, other: Entrant, numbers: List<Int>) {
-  require is_permutation(one.finished(), other.finished())
+  require is_permutation(one.games_that_count(), other.games_that_count())
   claim one.total() == other.total()
   claim if lineup_totals.of(one) returns first and lineup_totals.of(other) returns second {
     total_of(first, numbers) == total_of(second, numbers)
@@ -55,8 +55,8 @@ pub proof fn changes_no_total(one: Entrant, other: Entrant, numbers: List<Int>) 
     same_sum(
       total_of(first, numbers),
       total_of(second, numbers),
-      one.finished(),
-      other.finished(),
+      one.games_that_count(),
+      other.games_that_count(),
       numbers,
     )
   }

@@ -1,8 +1,10 @@
 // One game of a circuit.
+import ./court { Tally }
 import ./game { Game }
 import ./history
 import ./log { Log }
 import ./record
+import ./roster { Side }
 
 // `file` is the log's name on the command line.
 pub data Fixture { file: Text, typed: Log, played: Game }
@@ -25,6 +27,16 @@ pub fn read(file: Str, input: [u8]) -> Fixture {
 }
 
 pub fn Fixture.is_over_limit(self) -> Bool { @played.is_over_limit(@typed.header.limit) }
+
+// Whether it's in the standings and totals. A game that's unfinished or was called off isn't.
+pub fn Fixture.counts(self) -> Bool {
+  claim every side: Side {
+    result == (@played.has_ended and @played.court(side).total != Tally {})
+  }
+
+  has_goal = @played.home.total.scored > 0 or @played.away.total.scored > 0
+  @played.has_ended and (@played.seconds_played() > 0 or has_goal)
+}
 
 fn Fixture.record_text(self) -> Text { record.without_corrections(@typed, @played) }
 

@@ -37,14 +37,16 @@ pub spec fn is_sum(total: LineupTotal, parts: [Appearance], numbers: [Int]) -> B
 }
 
 pub fn of(team: Entrant) -> LineupTotals {
-  claim every numbers: List<Int> { is_sum(total_of(result, numbers), team.finished(), numbers) }
+  claim every numbers: List<Int> {
+    is_sum(total_of(result, numbers), team.games_that_count(), numbers)
+  }
 
   // The lineups add up to the team's playing time, and to its goals for and against.
   claim result.values().sum(total => total.tally.seconds) == team.total().seconds
   claim result.values().sum(total => total.tally.scored) == team.total().scored
   claim result.values().sum(total => total.tally.conceded) == team.total().conceded
 
-  parts = team.finished()
+  parts = team.games_that_count()
   var totals = LineupTotals()
   for at, part in parts {
     invariant every numbers: List<Int> { is_sum(total_of(totals, numbers), parts[..at], numbers) }

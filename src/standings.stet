@@ -40,19 +40,19 @@ pub data Standing { team: Entrant, rank: Rank, place: Int }
 
 // The best team comes first. Teams of the same rank share a place, in order of code.
 pub fn of(fixtures: [Fixture]) -> List<Standing> {
-  // Each team has one row, made from its own finished games.
+  // Each team has one row, made from its own games that count.
   claim result.all_distinct(row => row.team.key)
   claim every key: Text {
     (any row in result { row.team.key == key }) == has_team(fixtures, key)
   }
 
   claim every row in result {
-    identical(row.team.finished(), counted(fixtures, row.team.key))
+    identical(row.team.games_that_count(), counted(fixtures, row.team.key))
   }
 
   // No team gets anything from a game in which none of its lineups played.
   claim every row in result {
-    every part in row.team.finished() { part.court().spells.size > 0 }
+    every part in row.team.games_that_count() { part.court().spells.size > 0 }
   }
 
   claim every row in result { row.rank.fields() == merit(fixtures, row.team.key) }
@@ -63,7 +63,7 @@ pub fn of(fixtures: [Fixture]) -> List<Standing> {
   claim every at in 1..result.size { result[at - 1].place <= result[at].place }
 
   teams = entrant.all_in(fixtures)
-  points = Map.of(teams, team => (copy team.key, points_from(team.finished())))
+  points = Map.of(teams, team => (copy team.key, points_from(team.games_that_count())))
   prove every key: Text {
     (points.get(key) else 0) == points_in(counted(fixtures, key))
   }
@@ -85,19 +85,19 @@ pub fn of(fixtures: [Fixture]) -> List<Standing> {
 
 // `points` has every team's, by its key.
 fn rank_of(team: Entrant, points: Map<Text, Int>) -> Rank {
-  spec level = team.finished()
+  spec level = team.games_that_count()
     .filter(part => (points.get(part.opponent().key()) else 0) == (points.get(team.key) else 0))
   claim result.fields()
     == (
       points.get(team.key) else 0,
       points_in(level),
       difference_in(level),
-      difference_in(team.finished()),
-      team.finished().sum(part => part.court().total.scored),
+      difference_in(team.games_that_count()),
+      team.games_that_count().sum(part => part.court().total.scored),
     )
 
   own = points[team.key]
-  against_rivals = team.finished().filter(part => points[part.opponent().key()] == own)
+  against_rivals = team.games_that_count().filter(part => points[part.opponent().key()] == own)
   total = team.total()
   Rank {
     points: own,

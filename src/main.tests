@@ -1341,3 +1341,12 @@ test "a called-off game doesn't count, but one with a second or a goal does" wit
     stdout: called_off_report,
   })
 }
+
+test "a stray CR at either end of a line is refused, even on a blank line" with scenarios {
+  (stray, correction, line) = each(("\r\r\n", "void 30\n", 28), ("\n\r", "", 29))
+  input = example_log.utf8_lossy().replace("\nP1 7:31", "{stray}P1 7:31") + correction
+  with_tool(() => {
+    expect run_command("", input: input)
+      == refused("line {line}: there's a line break inside this line: only LF or CR LF can end one")
+  })
+}

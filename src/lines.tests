@@ -1,8 +1,32 @@
+import ./helpers { mistakes_of }
+
 fn texts(log: Str) -> List<Text> { split(log).map(line => copy line.text) }
 
 test "a byte-order mark, CR LF and comments are dropped, and blank lines keep their numbers" {
   expect texts("\u{feff}limit 8\r\n\r\n#note\n  end # at last\ngame Match #3\nend\t#")
     == ["limit 8", "", "", "end", "game Match #3", "end"]
+}
+
+// Some editors start a new line at each of these, and others don't.
+const disputed_breaks: List<Text> = ["\r", "\u{b}", "\u{c}", "\u{85}", "\u{2028}", "\u{2029}"]
+
+test "a log is refused at the first line that editors would count differently, and only then" {
+  pieces = disputed_breaks + ["", "\n", "\r\n", " ", "\u{a0}", "#", "a"]
+  start = each("", "\u{feff}") + each(pieces) + each(pieces)
+  for ending in pieces.flat_map(first => pieces.map(second => first + second)) {
+    log = start + ending
+    agreed = log.trim_suffix("\r").replace("\r\n", "\n")
+    disputed = agreed.split('\n')
+      .list()
+      .find_where(line => disputed_breaks.any(found => line.contains(found)))
+    expected = if disputed is some(at) {
+      "{at + 1}: there's a line break inside this line: only LF or CR LF can end one"
+    } else {
+      "no mistakes"
+    }
+
+    expect (log, mistakes_of(() => texts(log))) == (log, expected)
+  }
 }
 
 test "a line that isn't UTF-8 is named" {

@@ -69,8 +69,9 @@
   back the one before.
  at a time: corrections, unknown lines, header, teams, players,
   starting lineups, then events. Of the events that couldn't have happened, only the first is.
-- The log has to be UTF-8, and its lines end with LF or CR LF. Another line break inside a line,
-  such as a lone CR, is refused, even in a comment. A correction can't mend either mistake.
+- The log has to be UTF-8, and its lines end with LF or CR LF. Another line break, such as a lone
+  CR, is refused inside a line or at either end of it, even in a comment or on a blank line. A
+  correction can't mend either mistake. One CR at the very end of the log is accepted.
 - Other control characters in names are printed as U+FFFD.
 - In a circuit, `-` is standard input, as it is for one game.
 - A circuit's messages list every log's mistakes first. Then each repeat of a game among the other

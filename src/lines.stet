@@ -1,5 +1,4 @@
 // The log's lines, their words, and the mistakes that are found in them.
-import unicode
 import ./clock
 import ./points
 
@@ -33,7 +32,9 @@ pub fn split(log: [u8]) -> List<Line> {
   for bytes in (log.strip_prefix("\u{feff}") else log).split('\n') {
     number = lines.size + 1
     text = bytes.utf8() else fail mistake_at(number, "the line isn't UTF-8 text")
-    if has_line_break(text) {
+
+    // One CR here is part of a CR LF, or ends the log.
+    if has_line_break(text.trim_suffix("\r")) {
       fail mistake_at(number, "there's a line break inside this line: only LF or CR LF can end one")
     }
 
@@ -43,11 +44,10 @@ pub fn split(log: [u8]) -> List<Line> {
   lines
 }
 
-// What follows such a break would be lost in a comment or a name. It can't start a new line either,
-// since editors disagree on whether it does, and corrections go by line numbers.
+// Editors disagree on whether such a break starts a new line, and corrections go by line numbers.
+// So it can't be taken as a line's end or be ignored, even if nothing follows it.
 fn has_line_break(text: Str) -> Bool {
-  unicode.trim(text).chars
-    .any(c => c is '\r' | '\u{b}' | '\u{c}' | '\u{85}' | '\u{2028}' | '\u{2029}')
+  text.chars.any(c => c is '\r' | '\u{b}' | '\u{c}' | '\u{85}' | '\u{2028}' | '\u{2029}')
 }
 
 // Later in a line, a # has to stand alone to begin a comment, so that "Match #3" can be a title.

@@ -1350,3 +1350,27 @@ test "a stray CR at either end of a line is refused, even on a blank line" with 
       == refused("line {line}: there's a line break inside this line: only LF or CR LF can end one")
   })
 }
+
+test "a fixed or voided line is listed with one space between its words" with scenarios {
+  input = example_log.utf8_lossy()
+    .replace("P1 0:40 goal HAW 4", "P1\t0:40\tgoal\tHAW\t4")
+    .replace("P2 5:15 goal HAW 9\nvoid", "P2  5:15 \t goal   HAW\t9\nvoid")
+    .replace("\n", "\r\n")
+  with_tool(() => {
+    expect run_command("", input: input.trim_suffix("\n"))
+      == CommandResult { exit_code: 1, stdout: example_record.utf8_lossy() }
+  })
+}
+
+test "a repeated goal's message quotes a line with one space between its words" with scenarios {
+  input = example_log.utf8_lossy().replace("P1 7:31 goal HAW 7", "P1\t7:31\tgoal\tHAW\t7")
+    + "fix 29 P1 6:50 goal OWL 3\n"
+  with_tool(() => {
+    expect run_command("", input: input) == refused(
+      "line 30: OWL already has a goal at P1 6:50, from line 50. "
+        + "Line 50 replaced line 29, 'P1 7:31 goal HAW 7'. "
+        + "If that was the wrong line, type 'void 50'. "
+        + "Otherwise type 'void 30', or fix the clock if this is another goal"
+    )
+  })
+}

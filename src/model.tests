@@ -602,6 +602,32 @@ test "if a miscounted fix repeats a goal, the first advice gives the true game b
   }
 }
 
+// Types any run of spaces and tabs between a line's words, and perhaps around them.
+fn respaced(line: Str, edit rng: random.Rng) -> Text {
+  gaps = [" ", "\t", "  ", "\t\t", " \t "]
+  var typed = ""
+  for word in line.words() { typed += gaps[rng.below(gaps.size)] + word }
+  if rng.below(2) == 0 { copy typed.trim() } else { typed + gaps[rng.below(gaps.size)] }
+}
+
+test "a log gives the same record or messages, whether spaces or tabs part its words" (seed: u64) {
+  var rng = random.new(seed)
+  log = random_game(edit rng).log(edit rng).map(line => line.replace("team A", "team A City Aces"))
+    + ["game Spring Open, match #3", "player B 9 1.0 Jo Bell # came late"]
+  typed = typed_badly(log, edit rng)
+  expect record.of(typed.map(line => respaced(line, edit rng)).join("\n"))
+    == record.of(typed.join("\n"))
+
+  for at in 1..log.size {
+    if not log[at - 1].contains(" goal ") and rng.below(20) > 0 { continue }
+
+    miscounted = log + ["fix {at + 1} {log[at - 1]}"]
+    tabbed = miscounted.map(line => respaced(line, edit rng))
+    expect mistakes_of(() => record.of(tabbed.join("\n")))
+      == mistakes_of(() => record.of(miscounted.join("\n")))
+  }
+}
+
 // Every way that Unicode lets a line end. The first two are the ones that have to work.
 const line_ends: List<Text> = [
   "\n",

@@ -26,6 +26,7 @@
 14. A log with no `lineup` line gives the same record and exit code as before there was one.
 15. A circuit whose logs differ in limit or cap always says so.
 16. A game that wasn't played adds nothing to any points or total.
+17. A log gives the same record whether spaces or tabs part its words.
 
 ## Other rules
 - A scorer types the format that README.md defines.
@@ -65,6 +66,7 @@
 - A mistake in a corrected or inserted line is reported at the line of the correction.
 - The message for a repeated goal says, of each of the two goals that comes from a `fix`, which line
   that replaced and how to undo it. The earlier goal comes first.
+- A fixed or voided line is quoted with one space between its words, in a record or a message.
 - A line that was fixed more than once is quoted as it was first typed. Voiding its last fix brings
   back the one before.
  at a time: corrections, unknown lines, header, teams, players,

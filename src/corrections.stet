@@ -6,8 +6,8 @@ const keywords: List<Text> = ["fix", "void", "insert"]
 
 pub type Change = fix(Text) | void | insert(Text)
 
-// `line` is where the correction was typed, and `target` is the earlier line that it names, which
-// was typed as `was`.
+// `line` is where the correction was typed, and `target` is the earlier line that it names.
+// `was` has that line's words as they were typed, with one space between them.
 pub data Correction { line: Int, target: Int, was: Text, change: Change }
 
 fn is_correction(line: Line) -> Bool { keywords.has(line.keyword()) }
@@ -130,7 +130,7 @@ fn read_correction(line: Int, edit words: Words, earlier: [Line]) -> Correction 
     else => :void
   }
 
-  Correction { line, target, was: named.text, change }
+  Correction { line, target, was: lines.single_spaced(named.text), change }
 }
 
 fn read_new_line(edit words: Words) -> Text {

@@ -62,6 +62,8 @@ fn without_comment(text: Str) -> Str {
   text
 }
 
+pub fn single_spaced(text: Str) -> Text { text.words().list().join(" ") }
+
 // The line's first word, in lower case.
 pub fn Line.keyword(self) -> Text { (@text.words().first() else "").lower_ascii() }
 
@@ -134,7 +136,7 @@ pub fn Words.length(edit self) -> clock.Length {
 
 // Reads the rest of the line, with one space between words.
 pub fn Words.phrase(edit self) -> Text {
-  phrase = @rest.words().list().join(" ")
+  phrase = single_spaced(@rest)
   @rest = ""
   phrase
 }

@@ -1,12 +1,7 @@
 # Notes
 
 ## Open questions
-- **Should a `lineup` line be able to take off a player who is in the box?** The ticket says that
-  whoever isn't named goes off, but rule 3 says that such a player still counts toward the limit.
-  Typing only the three in sight would hide a breach. So the line is refused, as a `sub` would be.
-- **Should an unfinished game run up to a last line that only repeats a lineup?** The ticket says
-  that such a line changes nothing but the play by play. But it shows that play went on until then,
-  which rules 1 and 4 need. So the record stops there, as it does at any last event.
+There are none.
 
 ## Rules that must always hold
 1. Every lineup that played over its limit is reported, and no other is. Points are exact halves.
@@ -23,10 +18,9 @@
 11. The order of a circuit's files changes no total and no place.
 12. Every breach in any game's record is in the circuit's report.
 13. After a `lineup` line is accepted, the players on court are the ones that it names.
-14. A log with no `lineup` line gives the same record and exit code as before there was one.
-15. A circuit whose logs differ in limit or cap always says so.
-16. A game that wasn't played adds nothing to any points or total.
-17. A log gives the same record whether spaces or tabs part its words.
+14. A circuit whose logs differ in limit or cap always says so.
+15. A game that wasn't played adds nothing to any points or total.
+16. A log gives the same record whether spaces or tabs part its words.
 
 ## Other rules
 - A scorer types the format that README.md defines.
@@ -35,6 +29,9 @@
 - A stoppage ends when the clock runs or a goal is scored. So a goal typed between two substitutions
   with the same clock splits them, and the lineup that it's credited to is judged, even for 0:00.
 - In the rules on stoppages and the box, a `lineup` line that changes the team is a substitution.
+- A `lineup` line that leaves out a player who is in the box is refused, as a `sub` would be. Typing
+  only the three in sight would hide a breach.
+- An unfinished game runs up to its last event, even if that only repeats a lineup.
 - A player in the penalty box can't be substituted, and goes on counting toward the limit. After an
   injury or an ejection, the scorer releases the player, makes the substitution, and gives the
   substitute what's left of the penalty.
@@ -78,6 +75,8 @@
 - In a circuit, `-` is standard input, as it is for one game.
 - A circuit's messages list every log's mistakes first. Then each repeat of a game among the other
   logs is named, with the first file that has that game.
+- Two logs with the same record are refused as one game, even if it's a game that doesn't count.
+- A difference in the logs' `allowance` lines doesn't bring up Limit differences.
 - A team that no log names is shown by its code. `team ELK ELK` does give a name.
 - Under Roster differences, names are compared exactly, so a change of case is a difference.
   Allowances are compared by what they add, and not by their tags. A log whose roster leaves the

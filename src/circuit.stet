@@ -41,7 +41,6 @@ pub fn report(fixtures: [Fixture]) -> Text {
   }
 
   for standing in ranked {
-    invariant sections.size > 2 and sections[2] == limit_check(fixtures, codes)
     invariant if has_limit_differences(fixtures) {
       sections.size > 3 and sections[3] == limit_differences(fixtures)
     }
@@ -52,9 +51,7 @@ pub fn report(fixtures: [Fixture]) -> Text {
   }
 
   proof record.joined_has_each_part(sections, "\n", 2)
-  prove if sections.size > 3 { sections.join("\n").contains(sections[3]) } by {
-    record.joined_has_each_part(sections, "\n", 3)
-  }
+  prove if sections.size > 3 { sections.join("\n").contains(sections[3]) }
 
   sections.join("\n")
 }

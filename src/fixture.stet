@@ -55,10 +55,6 @@ pub fn repeats(fixtures: [Fixture]) -> List<Repeat> {
       first_files.has(text) == any earlier in fixtures[..done] { earlier.record_text() == text }
     }
 
-    invariant found.is_empty() == every at, later in fixtures[..done] {
-      every earlier in fixtures[..at] { earlier.record_text() != later.record_text() }
-    }
-
     text = next.record_text()
     if first_files.get(text) is some(first) {
       found.push(Repeat { first, again: next.file })

@@ -66,7 +66,7 @@ There are none.
 - A fixed or voided line is quoted with one space between its words, in a record or a message.
 - A line that was fixed more than once is quoted as it was first typed. Voiding its last fix brings
   back the one before.
- at a time: corrections, unknown lines, header, teams, players,
+- Mistakes are reported a stage at a time: corrections, unknown lines, header, teams, players,
   starting lineups, then events. Of the events that couldn't have happened, only the first is.
 - The log has to be UTF-8, and its lines end with LF or CR LF. Another line break, such as a lone
   CR, is refused inside a line or at either end of it, even in a comment or on a blank line. A

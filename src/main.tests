@@ -5,6 +5,13 @@ import ./helpers { opening }
 const legal_game = opening + "P1 5:00 goal A 1\nP4 0:00 end\n"
 const example_log: [u8] = embed "../examples/final.txt"
 const example_record: [u8] = embed "../examples/final.record.txt"
+const expected_outputs = embed "cases/expected/"
+
+// A run that prints this file of cases/expected/, and no message.
+fn prints(name: Str, exit_code: Int = 0) -> CommandResult {
+  (_, output) = expected_outputs.first_where(file => file.0 == name) else panic("there's no {name}")
+  CommandResult { exit_code, stdout: output.utf8_lossy() }
+}
 
 fn with_tool(scene: fn()) {
   scenarios.run(main, autostart: false, files: [("game.txt", legal_game)], scene)
@@ -106,63 +113,12 @@ test "a goal that's typed twice is refused" with scenarios {
   })
 }
 
-const five_goals_record = """
-  A 4, B 1
-  Final, 32:00 played
-
-  Team  P1  P2  P3  P4
-  A      2   2   0   0
-  B      1   0   0   0
-
-  == Limit: 8.0 plus allowances ==
-  These lineups played OVER the limit:
-  Team  From     Lineup   Points  Allowed   Time  For  Against  +/-
-  A     P1 8:00  1 2 3 4     8.5      8.0  32:00    4        1   +3
-
-  == A: lineups ==
-  Lineup   Points  Allowed   Time  For  Against  +/-
-  1 2 3 4     8.5      8.0  32:00    4        1   +3  OVER
-  Total                     32:00    4        1   +3
-
-  == A: players ==
-  No.  Name  Class  Allowance   Time  In box  Goals  +/-
-    1  Jo      1.5             32:00              0   +3
-    2          2.0             32:00              1   +3
-    3          2.0             32:00              0   +3
-    4          3.0             32:00              2   +3
-
-  == B: lineups ==
-  Lineup   Points  Allowed   Time  For  Against  +/-
-  1 2 3 4     8.0      8.0  32:00    1        4   -3
-  Total                     32:00    1        4   -3
-
-  == B: players ==
-  No.  Name  Class  Allowance   Time  In box  Goals  +/-
-    1          2.0             32:00              1   -3
-    2          2.0             32:00              0   -3
-    3          2.0             32:00              0   -3
-    4          2.0             32:00              0   -3
-
-  == Play by play ==
-  P1  7:31  1-0  goal A 4
-  P1  7:31  1-1  goal B 1
-  P1  0:00  2-1  goal A
-  P2  8:00  3-1  goal A 2
-  P2  7:31  4-1  goal A 4
-  P4  0:00  4-1  end
-
-  == Corrections ==
-  Line 17 voided line 16, 'P1 7:31 goal A 4'
-
-  """
-
 test "a goal isn't repeated by a voided one, the other team's or another period's" with scenarios {
   input = over_by_half
     + "P1 7:31 goal A 4\nP1 7:31 goal A 4\nvoid 16\nP1 7:31 goal B 1\nP1 0:00 goal A\n"
     + "P2 8:00 goal A 2\nP2 7:31 goal A 4\nP4 0:00 end\n"
   with_tool(() => {
-    expect run_command("", input: input)
-      == CommandResult { exit_code: 1, stdout: five_goals_record }
+    expect run_command("", input: input) == prints("five_goals.record.txt", exit_code: 1)
   })
 }
 
@@ -200,51 +156,6 @@ test "part of a player's line isn't taken for the name" with scenarios {
   })
 }
 
-const junior_record = """
-  Match #3
-  A 1, Junior Bears 0
-  Final, 32:00 played
-
-  Team  P1  P2  P3  P4
-  A      1   0   0   0
-  B      0   0   0   0
-
-  == Limit: 18.0 plus allowances, capped at 18.0 ==
-  Every lineup that played was within its limit.
-
-  == A: lineups ==
-  Lineup   Points  Allowed   Time  For  Against  +/-
-  1 2 3 4    11.5     18.0  32:00    1        0   +1
-  Total                     32:00    1        0   +1
-
-  == A: players ==
-  No.  Name               Class  Allowance   Time  In box  Goals  +/-
-    1  Junior Silva         4.5        2.0  32:00              0   +1
-    2  Juniors Silva 2nd    2.0             32:00              0   +1
-    3                       2.0             32:00              0   +1
-    4                       3.0             32:00              1   +1
-
-  == Junior Bears: lineups ==
-  Lineup   Points  Allowed   Time  For  Against  +/-
-  1 2 3 4     8.0     18.0  32:00    0        1   -1
-  Total                     32:00    0        1   -1
-
-  == Junior Bears: players ==
-  No.  Name  Class  Allowance   Time  In box  Goals  +/-
-    1          2.0             32:00              0   -1
-    2          2.0             32:00              0   -1
-    3          2.0             32:00              0   -1
-    4          2.0             32:00              0   -1
-
-  == Play by play ==
-  P1  7:31  1-0  goal A 4
-  P4  0:00  1-0  end
-
-  == Corrections ==
-  Line 19 changed line 1 from 'limit 180' to 'limit 18'
-
-  """
-
 test "numbers on their bounds, and names that only look like slips, are accepted" with scenarios {
   input = one_goal
       .replace("limit 8.0", "limit 180")
@@ -254,7 +165,7 @@ test "numbers on their bounds, and names that only look like slips, are accepted
       .replace("team B", "team B Junior Bears")
     + "game Match #3\ncap 18.0\nfix 1 limit 18\n"
   with_tool(() => {
-    expect run_command("", input: input) == CommandResult { stdout: junior_record }
+    expect run_command("", input: input) == prints("junior.record.txt")
   })
 }
 
@@ -381,137 +292,9 @@ const day2 = "limit 8.0\n"
   + "P4 2:00 sub haw off 4 on 9\nfix 16 P2 5:00 goal haw 7\nOT1 1:10 goal haw 11\n"
   + "OT1 0:00 end\n"
 
-const two_days_report = """
-  == Standings ==
-  Place  Team  Name           Games  Won  Drawn  Lost  For  Against  +/-  Points
-      1  HAW   Harbour Hawks      2    2      0     0    4        2   +2       4
-      2  FOX   City Foxes         1    0      0     1    1        2   -1       0
-      2  OWL   Valley Owls        1    0      0     1    1        2   -1       0
-
-  == Games ==
-  day1.txt  HAW  2  OWL  1  Final
-  day2.txt  FOX  1  HAW  2  Final
-
-  == Limit ==
-  Every lineup that played was within its limit.
-
-  == Harbour Hawks: lineups ==
-  Lineup    Games   Time  For  Against  +/-
-  2 4 7 11      2  46:00    2        2    0
-  2 7 9 11      2  21:00    2        0   +2
-  Total         2  67:00    4        2   +2
-
-  == Harbour Hawks: players ==
-  No.  Name         Games   Time  In box  Goals  +/-
-    2  Tom Reid         2  67:00              0   +2
-    4  Kofi Mensah      2  46:00    0:44      0    0
-    7  Ravi Nair        2  67:00              2   +2
-    9  Joel Park        2  21:00              1   +2
-   11  Al Silva         2  67:00              1   +2
-
-  == City Foxes: lineups ==
-  Lineup   Games   Time  For  Against  +/-
-  1 2 3 4      1  35:00    1        2   -1
-  Total        1  35:00    1        2   -1
-
-  == City Foxes: players ==
-  No.  Name     Games   Time  In box  Goals  +/-
-    1  Bo Lind      1  35:00              1   -1
-    2  Cy Ward      1  35:00              0   -1
-    3  Ed Hall      1  35:00              0   -1
-    4  Jo Bell      1  35:00              0   -1
-
-  == Valley Owls: lineups ==
-  Lineup   Games   Time  For  Against  +/-
-  1 3 6 8      1  32:00    1        2   -1
-  Total        1  32:00    1        2   -1
-
-  == Valley Owls: players ==
-  No.  Name       Games   Time  In box  Goals  +/-
-    1  Sam Okoro      1  32:00              0   -1
-    3  Ian Ruiz       1  32:00              0   -1
-    6  Max Chen       1  32:00              0   -1
-    8  Dan Weiss      1  32:00              1   -1
-   14  Yuki Mori      0   0:00              0    0
-
-  """
-
 test "a circuit adds up a team's games, with its code in either case" with scenarios {
-  expect_circuit([("day1.txt", day1), ("day2.txt", day2)], CommandResult {
-    stdout: two_days_report,
-  })
+  expect_circuit([("day1.txt", day1), ("day2.txt", day2)], prints("two_days.report.txt"))
 }
-
-const round_robin_report = """
-  == Standings ==
-  Place  Team  Name           Games  Won  Drawn  Lost  For  Against  +/-  Points
-      1  OWL   Valley Owls        3    2      0     1    3        2   +1       4
-      2  HAW   Harbour Hawks      3    2      0     1    9        2   +7       4
-      3  ELK   ELK                3    1      0     2    2        7   -5       2
-      4  FOX   City Foxes         3    1      0     2    2        5   -3       2
-
-  == Games ==
-  a.txt  HAW  5  ELK  0  Final
-  b.txt  OWL  2  HAW  1  Final
-  c.txt  HAW  3  FOX  0  Final
-  d.txt  FOX  1  OWL  0  Final
-  e.txt  OWL  1  ELK  0  Final
-  f.txt  FOX  1  ELK  2  Final
-
-  == Limit ==
-  Every lineup that played was within its limit.
-
-  == Valley Owls: lineups ==
-  Lineup   Games   Time  For  Against  +/-
-  1 3 6 8      3  96:00    3        2   +1
-  Total        3  96:00    3        2   +1
-
-  == Valley Owls: players ==
-  No.  Name       Games   Time  In box  Goals  +/-
-    1  Sam Okoro      3  96:00              0   +1
-    3  Ian Ruiz       3  96:00              0   +1
-    6  Max Chen       3  96:00              0   +1
-    8  Dan Weiss      3  96:00              0   +1
-   14  Yuki Mori      0   0:00              0    0
-
-  == Harbour Hawks: lineups ==
-  Lineup    Games   Time  For  Against  +/-
-  2 4 7 11      3  96:00    9        2   +7
-  Total         3  96:00    9        2   +7
-
-  == Harbour Hawks: players ==
-  No.  Name         Games   Time  In box  Goals  +/-
-    2  Tom Reid         3  96:00              0   +7
-    4  Kofi Mensah      3  96:00              0   +7
-    7  Ravi Nair        3  96:00              0   +7
-    9  Joel Park        0   0:00              0    0
-   11  Al Silva         3  96:00              0   +7
-
-  == ELK: lineups ==
-  Lineup   Games   Time  For  Against  +/-
-  5 6 7 8      3  96:00    2        7   -5
-  Total        3  96:00    2        7   -5
-
-  == ELK: players ==
-  No.  Name  Games   Time  In box  Goals  +/-
-    5            3  96:00              0   -5
-    6            3  96:00              0   -5
-    7            3  96:00              0   -5
-    8            3  96:00              0   -5
-
-  == City Foxes: lineups ==
-  Lineup   Games   Time  For  Against  +/-
-  1 2 3 4      3  96:00    2        5   -3
-  Total        3  96:00    2        5   -3
-
-  == City Foxes: players ==
-  No.  Name     Games   Time  In box  Goals  +/-
-    1  Bo Lind      3  96:00              0   -3
-    2  Cy Ward      3  96:00              0   -3
-    3  Ed Hall      3  96:00              0   -3
-    4  Jo Bell      3  96:00              0   -3
-
-  """
 
 test "level teams are ranked by the game between them" with scenarios {
   a = "limit 8.0\n"
@@ -535,74 +318,9 @@ test "level teams are ranked by the game between them" with scenarios {
     + "P1 7:50 goal FOX\nP2 7:50 goal ELK\nP2 7:40 goal ELK\nP4 0:00 end\n"
   expect_circuit(
     [("a.txt", a), ("b.txt", b), ("c.txt", c), ("d.txt", d), ("e.txt", e), ("f.txt", f)],
-    CommandResult { stdout: round_robin_report },
+    prints("round_robin.report.txt"),
   )
 }
-
-const breaches_report = """
-  == Standings ==
-  Place  Team  Name           Games  Won  Drawn  Lost  For  Against  +/-  Points
-      1  HAW   Harbour Hawks      2    1      0     1    1        1    0       2
-      1  OWL   Valley Owls        2    1      0     1    1        1    0       2
-      3  FOX   City Foxes         0    0      0     0    0        0    0       0
-
-  == Games ==
-  a.txt  HAW  0  OWL  1  Ended early at P3 2:00  OVER
-  b.txt  OWL  0  FOX  1  Unfinished at P1 6:30   OVER
-  c.txt  OWL  0  HAW  1  Final
-
-  == Limit ==
-  These lineups played OVER the limit:
-  Log    Team  From     Lineup    Points  Allowed  Time  For  Against  +/-
-  a.txt  OWL   P1 6:20  1 3 8 14     8.5      8.0  1:35    1        0   +1
-  b.txt  OWL   P1 7:00  1 6 8 14     8.5      8.0  0:30    0        1   -1
-
-  == Limit differences ==
-  Log    Limit   Cap
-  a.txt    8.0  none
-  b.txt    8.0  none
-  c.txt    8.5  none
-
-  == Harbour Hawks: lineups ==
-  Lineup      Games   Time  For  Against  +/-
-  2 4 7 11        2  26:00    1        1    0
-  2 4 7 none      1   4:00    0        0    0
-  Total           2  30:00    1        1    0
-
-  == Harbour Hawks: players ==
-  No.  Name         Games   Time  In box  Goals  +/-
-    2  Tom Reid         2  30:00              0    0
-    4  Kofi Mensah      2  30:00              0    0
-    7  Ravi Nair        2  30:00              1    0
-    9  Joel Park        0   0:00              0    0
-   11  Al Silva         2  26:00              0    0
-
-  == Valley Owls: lineups ==
-  Lineup    Games   Time  For  Against  +/-
-  1 3 6 8       1  20:25    0        0    0
-  1 3 8 14      2   9:35    1        1    0  OVER
-  Total         2  30:00    1        1    0
-
-  == Valley Owls: players ==
-  No.  Name       Games   Time  In box  Goals  +/-
-    1  Sam Okoro      2  30:00              0    0
-    3  Ian Ruiz       2  30:00              0    0
-    6  Max Chen       1  20:25              0    0
-    8  Dan Weiss      2  30:00              0    0
-   14  Yuki Mori      2   9:35              1    0
-
-  == City Foxes: lineups ==
-  Lineup  Games  Time  For  Against  +/-
-  Total       0  0:00    0        0    0
-
-  == City Foxes: players ==
-  No.  Name     Games  Time  In box  Goals  +/-
-    1  Bo Lind      0  0:00              0    0
-    2  Cy Ward      0  0:00              0    0
-    3  Ed Hall      0  0:00              0    0
-    4  Jo Bell      0  0:00              0    0
-
-  """
 
 test "a circuit lists every breach, and counts only the finished games" with scenarios {
   a = "limit 8.0\n"
@@ -616,61 +334,11 @@ test "a circuit lists every breach, and counts only the finished games" with sce
     + hawks
     + "P1 4:00 sub OWL off 6 on 14\nP1 3:00 goal HAW 7\nP2 4:00 sub HAW off 11 on none\n"
     + "P2 0:00 end\n"
-  expect_circuit([("a.txt", a), ("b.txt", b), ("c.txt", c)], CommandResult {
-    exit_code: 1,
-    stdout: breaches_report,
-  })
+  expect_circuit(
+    [("a.txt", a), ("b.txt", b), ("c.txt", c)],
+    prints("breaches.report.txt", exit_code: 1),
+  )
 }
-
-const differences_report = """
-  == Standings ==
-  Place  Team  Name           Games  Won  Drawn  Lost  For  Against  +/-  Points
-      1  HAW   Harbour Hawks      2    0      2     0    3        3    0       2
-      1  OWL   Valley Owls        2    0      2     0    3        3    0       2
-
-  == Games ==
-  sat.txt  HAW  1  OWL  1  Final
-  sun.txt  OWL  2  HAW  2  Final
-
-  == Limit ==
-  Every lineup that played was within its limit.
-
-  == Roster differences ==
-  Team  No.  Log      Name       Class  Allowance
-  HAW    11  sat.txt  Al Silva     2.5
-  HAW    11  sun.txt  Al Silva     2.0
-  OWL     3  sat.txt  Ian Ruiz     2.0
-  OWL     3  sun.txt  Ivo Rossi    2.0
-  OWL    14  sat.txt  Yuki Mori    2.5        0.5
-  OWL    14  sun.txt  Yuki Mori    2.5
-
-  == Harbour Hawks: lineups ==
-  Lineup    Games   Time  For  Against  +/-
-  2 4 7 11      2  64:00    3        3    0
-  Total         2  64:00    3        3    0
-
-  == Harbour Hawks: players ==
-  No.  Name         Games   Time  In box  Goals  +/-
-    2  Tom Reid         2  64:00              0    0
-    4  Kofi Mensah      2  64:00              0    0
-    7  Ravi Nair        2  64:00              0    0
-    9  Joel Park        0   0:00              0    0
-   11  Al Silva         2  64:00              0    0
-
-  == Valley Owls: lineups ==
-  Lineup   Games   Time  For  Against  +/-
-  1 3 6 8      2  64:00    3        3    0
-  Total        2  64:00    3        3    0
-
-  == Valley Owls: players ==
-  No.  Name       Games   Time  In box  Goals  +/-
-    1  Sam Okoro      2  64:00              0    0
-    3  Ian Ruiz       2  64:00              0    0
-    6  Max Chen       2  64:00              0    0
-    8  Dan Weiss      2  64:00              0    0
-   14  Yuki Mori      0   0:00              0    0
-
-  """
 
 test "roster differences are only a notice" with scenarios {
   sat = "limit 8.0\nallowance female 0.5\n"
@@ -681,49 +349,12 @@ test "roster differences are only a notice" with scenarios {
     + owls.replace("Ian Ruiz", "Ivo Rossi")
     + hawks.replace("11 2.5", "11 2.0")
     + "P1 7:50 goal OWL\nP1 7:40 goal OWL\nP2 7:50 goal HAW\nP2 7:40 goal HAW\nP4 0:00 end\n"
-  expect_circuit([("sat.txt", sat), ("sun.txt", sun)], CommandResult { stdout: differences_report })
+  expect_circuit([("sat.txt", sat), ("sun.txt", sun)], prints("differences.report.txt"))
 }
-
-const on_court_report = """
-  == Standings ==
-  Place  Team  Name         Games  Won  Drawn  Lost  For  Against  +/-  Points
-      1  ELK   ELK              0    0      0     0    0        0    0       0
-      1  OWL   Valley Owls      0    0      0     0    0        0    0       0
-
-  == Games ==
-  now.txt  OWL  0  ELK  1  Unfinished at P1 7:40  OVER
-
-  == Limit ==
-  Every lineup that played was within its limit.
-
-  == ELK: lineups ==
-  Lineup  Games  Time  For  Against  +/-
-  Total       0  0:00    0        0    0
-
-  == ELK: players ==
-  No.  Name  Games  Time  In box  Goals  +/-
-    5            0  0:00              0    0
-    6            0  0:00              0    0
-    7            0  0:00              0    0
-    8            0  0:00              0    0
-
-  == Valley Owls: lineups ==
-  Lineup  Games  Time  For  Against  +/-
-  Total       0  0:00    0        0    0
-
-  == Valley Owls: players ==
-  No.  Name       Games  Time  In box  Goals  +/-
-    1  Sam Okoro      0  0:00              0    0
-    3  Ian Ruiz       0  0:00              0    0
-    6  Max Chen       0  0:00              0    0
-    8  Dan Weiss      0  0:00              0    0
-   14  Yuki Mori      0  0:00              0    0
-
-  """
 
 test "a game is OVER for a lineup that's on court and hasn't played yet" with scenarios {
   now = "limit 8.0\n" + owls + elk + "P1 7:40 goal ELK 5\nP1 7:40 sub OWL off 6 on 14\n"
-  expect_circuit([("now.txt", now)], CommandResult { exit_code: 1, stdout: on_court_report })
+  expect_circuit([("now.txt", now)], prints("on_court.report.txt", exit_code: 1))
 }
 
 test "one impossible event leaves the whole circuit without a report" with scenarios {
@@ -775,64 +406,9 @@ const whole_changes_log = squads + """
 
   """
 
-const whole_changes_record = """
-  Harbour Hawks 3, Valley Owls 1
-  Final, 32:00 played
-
-  Team  P1  P2  P3  P4
-  HAW    2   1   0   0
-  OWL    1   0   0   0
-
-  == Limit: 8.0 plus allowances ==
-  Every lineup that played was within its limit.
-
-  == Harbour Hawks: lineups ==
-  Lineup     Points  Allowed   Time  For  Against  +/-
-  2 4 7 11      8.0      8.0  19:00    1        0   +1
-  2 9 11 12     8.0      8.0   8:00    1        0   +1
-  5 9 12 14     8.5      8.5   5:00    1        1    0
-  Total                       32:00    3        1   +2
-
-  == Harbour Hawks: players ==
-  No.  Name  Class  Allowance   Time  In box  Goals  +/-
-    2          0.5             27:00              0   +2
-    4          2.0             19:00              0   +1
-    5  Lena    1.0        0.5   5:00              0    0
-    7          3.0             19:00              1   +1
-    9          3.5             13:00              1   +1
-   11          2.5             27:00              1   +2
-   12          1.5             13:00              0   +1
-   14          2.5              5:00              0    0
-
-  == Valley Owls: lineups ==
-  Lineup   Points  Allowed   Time  For  Against  +/-
-  1 3 6 8     8.0      8.0  32:00    1        3   -2
-  Total                     32:00    1        3   -2
-
-  == Valley Owls: players ==
-  No.  Name  Class  Allowance   Time  In box  Goals  +/-
-    1          1.0             32:00              0   -2
-    3          2.0             32:00              0   -2
-    6          2.0             32:00              0   -2
-    8          3.0             32:00              1   -2
-   10          2.5              0:00              0    0
-
-  == Play by play ==
-  P1  7:31  1-0  goal HAW 7
-  P1  5:00  1-0  lineup HAW 14 5 12 9
-  P1  4:40  2-0  goal HAW 9
-  P1  4:10  2-1  goal OWL 8
-  P2  8:00  2-1  lineup HAW 2 9 11 12
-  P2  3:00  3-1  goal HAW 11
-  P3  8:00  3-1  lineup HAW 11 7 4 2
-  P4  0:00  3-1  end
-
-  """
-
 test "lineup lines change several players at once" with scenarios {
   with_tool(() => {
-    expect run_command("", input: whole_changes_log)
-      == CommandResult { stdout: whole_changes_record }
+    expect run_command("", input: whole_changes_log) == prints("whole_changes.record.txt")
   })
 }
 
@@ -846,61 +422,9 @@ const mixed_log = squads + """
 
   """
 
-const mixed_record = """
-  Harbour Hawks 1, Valley Owls 0
-  Final, 32:00 played
-
-  Team  P1  P2  P3  P4
-  HAW    1   0   0   0
-  OWL    0   0   0   0
-
-  == Limit: 8.0 plus allowances ==
-  Every lineup that played was within its limit.
-
-  == Harbour Hawks: lineups ==
-  Lineup     Points  Allowed   Time  For  Against  +/-
-  2 9 11 12     8.0      8.0  30:00    1        0   +1
-  2 4 7 11      8.0      8.0   2:00    0        0    0
-  Total                       32:00    1        0   +1
-
-  == Harbour Hawks: players ==
-  No.  Name  Class  Allowance   Time  In box  Goals  +/-
-    2          0.5             32:00              0   +1
-    4          2.0              2:00              0    0
-    5  Lena    1.0        0.5   0:00              0    0
-    7          3.0              2:00              0    0
-    9          3.5             30:00              1   +1
-   11          2.5             32:00              0   +1
-   12          1.5             30:00              0   +1
-   14          2.5              0:00              0    0
-
-  == Valley Owls: lineups ==
-  Lineup    Points  Allowed   Time  For  Against  +/-
-  1 3 6 10     7.5      8.0  24:00    0        0    0
-  1 3 6 8      8.0      8.0   8:00    0        1   -1
-  Total                      32:00    0        1   -1
-
-  == Valley Owls: players ==
-  No.  Name  Class  Allowance   Time  In box  Goals  +/-
-    1          1.0             32:00              0   -1
-    3          2.0             32:00              0   -1
-    6          2.0             32:00              0   -1
-    8          3.0              8:00              0   -1
-   10          2.5             24:00              0    0
-
-  == Play by play ==
-  P1  6:00  0-0  lineup HAW 4 7 9 11
-  P1  6:00  0-0  sub HAW off 4 7 on 2 12
-  P1  5:30  1-0  goal HAW 9
-  P1  0:00  1-0  sub OWL off 1 on 10
-  P2  8:00  1-0  lineup OWL 1 3 6 10
-  P4  0:00  1-0  end
-
-  """
-
 test "lineup and sub lines are mixed at one stoppage" with scenarios {
   with_tool(() => {
-    expect run_command("", input: mixed_log) == CommandResult { stdout: mixed_record }
+    expect run_command("", input: mixed_log) == prints("mixed.record.txt")
   })
 }
 
@@ -914,63 +438,9 @@ const restated_log = squads + """
 
   """
 
-const restated_record = """
-  Harbour Hawks 0, Valley Owls 1
-  Final, 32:00 played
-
-  Team  P1  P2  P3  P4
-  HAW    0   0   0   0
-  OWL    0   1   0   0
-
-  == Limit: 8.0 plus allowances ==
-  These lineups played OVER the limit:
-  Team  From     Lineup    Points  Allowed  Time  For  Against  +/-
-  OWL   P1 0:00  1 3 8 10     8.5      8.0  2:30    1        0   +1
-
-  == Harbour Hawks: lineups ==
-  Lineup    Points  Allowed   Time  For  Against  +/-
-  2 4 7 11     8.0      8.0  32:00    0        1   -1
-  Total                      32:00    0        1   -1
-
-  == Harbour Hawks: players ==
-  No.  Name  Class  Allowance   Time  In box  Goals  +/-
-    2          0.5             32:00              0   -1
-    4          2.0             32:00              0   -1
-    5  Lena    1.0        0.5   0:00              0    0
-    7          3.0             32:00              0   -1
-    9          3.5              0:00              0    0
-   11          2.5             32:00              0   -1
-   12          1.5              0:00              0    0
-   14          2.5              0:00              0    0
-
-  == Valley Owls: lineups ==
-  Lineup    Points  Allowed   Time  For  Against  +/-
-  1 3 6 8      8.0      8.0  29:30    0        0    0
-  1 3 8 10     8.5      8.0   2:30    1        0   +1  OVER
-  Total                      32:00    1        0   +1
-
-  == Valley Owls: players ==
-  No.  Name  Class  Allowance   Time  In box  Goals  +/-
-    1          1.0             32:00              0   +1
-    3          2.0             32:00              0   +1
-    6          2.0             29:30              0    0
-    8          3.0             32:00              0   +1
-   10          2.5              2:30              1   +1
-
-  == Play by play ==
-  P1  0:00  0-0  lineup OWL 1 3 8 10
-  P2  8:00  0-0  lineup OWL 10 8 3 1
-  P2  7:00  0-1  goal OWL 10
-  P2  6:00  0-1  lineup OWL 1 3 8 10
-  P2  5:30  0-1  lineup OWL 1 3 6 8
-  P4  0:00  0-1  end
-
-  """
-
 test "a lineup that's named again keeps its breach's From" with scenarios {
   with_tool(() => {
-    expect run_command("", input: restated_log)
-      == CommandResult { exit_code: 1, stdout: restated_record }
+    expect run_command("", input: restated_log) == prints("restated.record.txt", exit_code: 1)
   })
 }
 
@@ -983,69 +453,9 @@ const mended_log = squads + """
 
   """
 
-const mended_record = """
-  Harbour Hawks 1, Valley Owls 0
-  Unfinished at P1 3:00, 5:00 played
-
-  Team  P1
-  HAW    1
-  OWL    0
-
-  == Limit: 8.0 plus allowances ==
-  Every lineup that played was within its limit.
-
-  == On court now ==
-  Team  Lineup    Points  Allowed
-  HAW   2 7 9 11     9.5      8.0  OVER
-  OWL   1 3 6 10     7.5      8.0
-
-  == Harbour Hawks: lineups ==
-  Lineup      Points  Allowed  Time  For  Against  +/-
-  2 7 9 none     7.0      8.0  3:00    1        0   +1
-  2 4 7 11       8.0      8.0  2:00    0        0    0
-  Total                        5:00    1        0   +1
-
-  == Harbour Hawks: players ==
-  No.  Name  Class  Allowance  Time  In box  Goals  +/-
-    2          0.5             5:00              0   +1
-    4          2.0             2:00              0    0
-    5  Lena    1.0        0.5  0:00              0    0
-    7          3.0             5:00              0   +1
-    9          3.5             3:00              1   +1
-   11          2.5             2:00              0    0
-   12          1.5             0:00              0    0
-   14          2.5             0:00              0    0
-
-  == Valley Owls: lineups ==
-  Lineup    Points  Allowed  Time  For  Against  +/-
-  1 3 6 8      8.0      8.0  4:00    0        1   -1
-  1 3 6 10     7.5      8.0  1:00    0        0    0
-  Total                      5:00    0        1   -1
-
-  == Valley Owls: players ==
-  No.  Name  Class  Allowance  Time  In box  Goals  +/-
-    1          1.0             5:00              0   -1
-    3          2.0             5:00              0   -1
-    6          2.0             5:00              0   -1
-    8          3.0             4:00              0   -1
-   10          2.5             1:00              0    0
-
-  == Play by play ==
-  P1  6:00  0-0  lineup HAW 9 none 7 2
-  P1  5:00  1-0  goal HAW 9
-  P1  4:00  1-0  lineup OWL 10 6 3 1
-  P1  3:00  1-0  lineup HAW 2 7 9 11
-
-  == Corrections ==
-  Line 22 changed line 20 from 'P1 6:00 lineup HAW 2 4 7 7' to 'p1 6:00 LINEUP haw 09 NONE 7 2'
-  Line 24 inserted 'P1 4:00 lineup OWL 10 6 3 1' after line 21
-
-  """
-
 test "lineup lines are corrected like any other event" with scenarios {
   with_tool(() => {
-    expect run_command("", input: mended_log)
-      == CommandResult { exit_code: 1, stdout: mended_record }
+    expect run_command("", input: mended_log) == prints("mended.record.txt", exit_code: 1)
   })
 }
 
@@ -1061,60 +471,11 @@ test "a mistyped lineup is refused at its line" with scenarios {
   })
 }
 
-const lineups_report = """
-  == Standings ==
-  Place  Team  Name           Games  Won  Drawn  Lost  For  Against  +/-  Points
-      1  HAW   Harbour Hawks      2    1      0     1    3        2   +1       2
-      2  OWL   Valley Owls        2    1      0     1    2        3   -1       2
-
-  == Games ==
-  a.txt  HAW  3  OWL  1  Final
-  b.txt  HAW  0  OWL  1  Final  OVER
-
-  == Limit ==
-  These lineups played OVER the limit:
-  Log    Team  From     Lineup    Points  Allowed  Time  For  Against  +/-
-  b.txt  OWL   P1 0:00  1 3 8 10     8.5      8.0  2:30    1        0   +1
-
-  == Harbour Hawks: lineups ==
-  Lineup     Games   Time  For  Against  +/-
-  2 4 7 11       2  51:00    1        1    0
-  2 9 11 12      1   8:00    1        0   +1
-  5 9 12 14      1   5:00    1        1    0
-  Total          2  64:00    3        2   +1
-
-  == Harbour Hawks: players ==
-  No.  Name  Games   Time  In box  Goals  +/-
-    2            2  59:00              0   +1
-    4            2  51:00              0    0
-    5  Lena      1   5:00              0    0
-    7            2  51:00              1    0
-    9            1  13:00              1   +1
-   11            2  59:00              1   +1
-   12            1  13:00              0   +1
-   14            1   5:00              0    0
-
-  == Valley Owls: lineups ==
-  Lineup    Games   Time  For  Against  +/-
-  1 3 6 8       2  61:30    1        3   -2
-  1 3 8 10      1   2:30    1        0   +1  OVER
-  Total         2  64:00    2        3   -1
-
-  == Valley Owls: players ==
-  No.  Name  Games   Time  In box  Goals  +/-
-    1            2  64:00              0   -1
-    3            2  64:00              0   -1
-    6            2  61:30              0   -2
-    8            2  64:00              1   -1
-   10            1   2:30              1   +1
-
-  """
-
 test "a circuit's logs can have lineup lines" with scenarios {
-  expect_circuit([("a.txt", whole_changes_log), ("b.txt", restated_log)], CommandResult {
-    exit_code: 1,
-    stdout: lineups_report,
-  })
+  expect_circuit(
+    [("a.txt", whole_changes_log), ("b.txt", restated_log)],
+    prints("lineups.report.txt", exit_code: 1),
+  )
 }
 
 const four_hawks = """
@@ -1138,57 +499,6 @@ const five_owls = """
 
   """
 
-const two_limits_report = """
-  == Standings ==
-  Place  Team  Name           Games  Won  Drawn  Lost  For  Against  +/-  Points
-      1  HAW   Harbour Hawks      2    1      0     1    1        1    0       2
-      1  OWL   Valley Owls        2    1      0     1    1        1    0       2
-
-  == Games ==
-  sun.txt  HAW  0  OWL  1  Final
-  sat.txt  HAW  1  OWL  0  Final
-
-  == Limit ==
-  Every lineup that played was within its limit.
-
-  == Limit differences ==
-  Log      Limit   Cap
-  sun.txt    8.5  none
-  sat.txt    8.0  none
-
-  == Roster differences ==
-  Team  No.  Log      Name         Class  Allowance
-  HAW     4  sun.txt  Kofi           2.0
-  HAW     4  sat.txt  Kofi Mensah    2.0
-
-  == Harbour Hawks: lineups ==
-  Lineup    Games   Time  For  Against  +/-
-  2 4 7 11      2  64:00    1        1    0
-  Total         2  64:00    1        1    0
-
-  == Harbour Hawks: players ==
-  No.  Name  Games   Time  In box  Goals  +/-
-    2  Tom       2  64:00              0    0
-    4  Kofi      2  64:00              0    0
-    7  Ravi      2  64:00              1    0
-   11  Al        2  64:00              0    0
-
-  == Valley Owls: lineups ==
-  Lineup    Games   Time  For  Against  +/-
-  1 3 6 8       2  40:00    0        1   -1
-  1 3 8 14      1  24:00    1        0   +1
-  Total         2  64:00    1        1    0
-
-  == Valley Owls: players ==
-  No.  Name  Games   Time  In box  Goals  +/-
-    1  Sam       2  64:00              0    0
-    3  Ian       2  64:00              0    0
-    6  Max       2  40:00              0   -1
-    8  Dan       2  64:00              0    0
-   14  Yuki      1  24:00              1   +1
-
-  """
-
 test "a circuit says that one log has another limit" with scenarios {
   sun = "limit 8.5\n"
     + four_hawks
@@ -1198,63 +508,14 @@ test "a circuit says that one log has another limit" with scenarios {
     + four_hawks.replace("Kofi", "Kofi Mensah")
     + five_owls
     + "P1 7:31 goal HAW 7\nP4 0:00 end\n"
-  expect_circuit([("sun.txt", sun), ("sat.txt", sat)], CommandResult { stdout: two_limits_report })
+  expect_circuit([("sun.txt", sun), ("sat.txt", sat)], prints("two_limits.report.txt"))
 }
-
-const missing_cap_report = """
-  == Standings ==
-  Place  Team  Name           Games  Won  Drawn  Lost  For  Against  +/-  Points
-      1  HAW   Harbour Hawks      2    2      0     0    2        0   +2       4
-      2  OWL   Valley Owls        2    0      0     2    0        2   -2       0
-
-  == Games ==
-  a.txt  HAW  1  OWL  0  Final
-  b.txt  OWL  0  HAW  1  Final
-  c.txt  HAW  0  OWL  1  Unfinished at P1 7:00
-
-  == Limit ==
-  Every lineup that played was within its limit.
-
-  == Limit differences ==
-  Log    Limit   Cap
-  a.txt    8.0   9.5
-  b.txt    8.0   9.5
-  c.txt    8.0  none
-
-  == Harbour Hawks: lineups ==
-  Lineup    Games   Time  For  Against  +/-
-  2 4 7 11      2  64:00    2        0   +2
-  Total         2  64:00    2        0   +2
-
-  == Harbour Hawks: players ==
-  No.  Name  Games   Time  In box  Goals  +/-
-    2  Tom       2  64:00              0   +2
-    4  Kofi      2  64:00              1   +2
-    7  Ravi      2  64:00              1   +2
-   11  Al        2  64:00              0   +2
-
-  == Valley Owls: lineups ==
-  Lineup   Games   Time  For  Against  +/-
-  1 3 6 8      2  64:00    0        2   -2
-  Total        2  64:00    0        2   -2
-
-  == Valley Owls: players ==
-  No.  Name  Games   Time  In box  Goals  +/-
-    1  Sam       2  64:00              0   -2
-    3  Ian       2  64:00              0   -2
-    6  Max       2  64:00              0   -2
-    8  Dan       2  64:00              0   -2
-   14  Yuki      0   0:00              0    0
-
-  """
 
 test "a circuit says that one log has no cap, even if it's unfinished" with scenarios {
   a = "limit 8.0\ncap 9.5\n" + four_hawks + five_owls + "P1 7:31 goal HAW 7\nP4 0:00 end\n"
   b = "limit 8.0\ncap 9.5\n" + five_owls + four_hawks + "P1 6:00 goal HAW 4\nP4 0:00 end\n"
   c = "limit 8.0\n" + four_hawks + five_owls + "P1 7:00 goal OWL 8\n"
-  expect_circuit([("a.txt", a), ("b.txt", b), ("c.txt", c)], CommandResult {
-    stdout: missing_cap_report,
-  })
+  expect_circuit([("a.txt", a), ("b.txt", b), ("c.txt", c)], prints("missing_cap.report.txt"))
 }
 
 test "a goal that a miscounted fix repeats is refused with the line that it replaced"
@@ -1280,66 +541,14 @@ const ridge_elks = """
 
   """
 
-const called_off_report = """
-  == Standings ==
-  Place  Team  Name           Games  Won  Drawn  Lost  For  Against  +/-  Points
-      1  OWL   Valley Owls        2    1      1     0    1        0   +1       3
-      2  HAW   Harbour Hawks      2    0      1     1    0        1   -1       1
-      3  ELK   Ridge Elks         0    0      0     0    0        0    0       0
-
-  == Games ==
-  off.txt     HAW  0  ELK  0  Ended early at P1 8:00
-  goal.txt    HAW  0  OWL  1  Ended early at P1 8:00
-  second.txt  HAW  0  OWL  0  Ended early at P1 7:59
-
-  == Limit ==
-  Every lineup that played was within its limit.
-
-  == Valley Owls: lineups ==
-  Lineup   Games  Time  For  Against  +/-
-  1 3 6 8      2  0:01    1        0   +1
-  Total        2  0:01    1        0   +1
-
-  == Valley Owls: players ==
-  No.  Name  Games  Time  In box  Goals  +/-
-    1  Sam       2  0:01              0   +1
-    3  Ian       2  0:01              0   +1
-    6  Max       2  0:01              0   +1
-    8  Dan       2  0:01              0   +1
-   14  Yuki      0  0:00              0    0
-
-  == Harbour Hawks: lineups ==
-  Lineup    Games  Time  For  Against  +/-
-  2 4 7 11      2  0:01    0        1   -1
-  Total         2  0:01    0        1   -1
-
-  == Harbour Hawks: players ==
-  No.  Name  Games  Time  In box  Goals  +/-
-    2  Tom       2  0:01              0   -1
-    4  Kofi      2  0:01              0   -1
-    7  Ravi      2  0:01              0   -1
-   11  Al        2  0:01              0   -1
-
-  == Ridge Elks: lineups ==
-  Lineup  Games  Time  For  Against  +/-
-  Total       0  0:00    0        0    0
-
-  == Ridge Elks: players ==
-  No.  Name  Games  Time  In box  Goals  +/-
-    1  Bo        0  0:00              0    0
-    2  Cy        0  0:00              0    0
-    3  Di        0  0:00              0    0
-    4  Ed        0  0:00              0    0
-
-  """
-
 test "a called-off game doesn't count, but one with a second or a goal does" with scenarios {
   off = "limit 8.0\n" + four_hawks + ridge_elks + "P1 8:00 end\n"
   goal = "limit 8\n" + four_hawks + five_owls + "P1 8:00 goal OWL\nP1 8:00 end\n"
   second = "limit 8.5\n" + four_hawks + five_owls + "P1 7:59 end\nfix 1 limit 8.0\n"
-  expect_circuit([("off.txt", off), ("goal.txt", goal), ("second.txt", second)], CommandResult {
-    stdout: called_off_report,
-  })
+  expect_circuit(
+    [("off.txt", off), ("goal.txt", goal), ("second.txt", second)],
+    prints("called_off.report.txt"),
+  )
 }
 
 test "a stray CR at either end of a line is refused, even on a blank line" with scenarios {

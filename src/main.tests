@@ -1,5 +1,8 @@
 // These tests run the real main on a simulated machine.
 import server/scenarios { CommandResult, run_command, start_command }
+import ./cases/rosters {
+  elks, even_team, foxes, hawk_starters, hawks, owl_starters, owls, with_first_names, without_names,
+}
 import ./helpers { opening }
 
 with scenarios
@@ -235,49 +238,6 @@ test "a file can't be given twice" {
   })
 }
 
-// The rosters of the circuits below.
-const hawks = """
-  team HAW Harbour Hawks
-  player HAW 2 0.5 Tom Reid
-  player HAW 4 2.0 Kofi Mensah
-  player HAW 7 3.0 Ravi Nair
-  player HAW 9 2.0 Joel Park
-  player HAW 11 2.5 Al Silva
-  start HAW 2 4 7 11
-
-  """
-
-const owls = """
-  team OWL Valley Owls
-  player OWL 1 1.0 Sam Okoro
-  player OWL 3 2.0 Ian Ruiz
-  player OWL 6 2.0 Max Chen
-  player OWL 8 3.0 Dan Weiss
-  player OWL 14 2.5 Yuki Mori
-  start OWL 1 3 6 8
-
-  """
-
-const foxes = """
-  team FOX City Foxes
-  player FOX 1 2.0 Bo Lind
-  player FOX 2 2.0 Cy Ward
-  player FOX 3 2.0 Ed Hall
-  player FOX 4 2.0 Jo Bell
-  start FOX 1 2 3 4
-
-  """
-
-const elk = """
-  team ELK
-  player ELK 5 2.0
-  player ELK 6 2.0
-  player ELK 7 2.0
-  player ELK 8 2.0
-  start ELK 5 6 7 8
-
-  """
-
 const day1 = "limit 8.0\n"
   + hawks
   + owls
@@ -298,7 +258,7 @@ test "a circuit adds up a team's games, with its code in either case" {
 test "level teams are ranked by the game between them" {
   a = "limit 8.0\n"
     + hawks
-    + elk
+    + elks
     + "P1 7:50 goal HAW\nP1 7:40 goal HAW\nP1 7:30 goal HAW\nP1 7:20 goal HAW\n"
     + "P1 7:10 goal HAW\nP4 0:00 end\n"
   b = "limit 8.0\n"
@@ -310,10 +270,10 @@ test "level teams are ranked by the game between them" {
     + foxes
     + "P1 7:50 goal HAW\nP1 7:40 goal HAW\nP1 7:30 goal HAW\nP4 0:00 end\n"
   d = "limit 8.0\n" + foxes + owls + "P1 7:50 goal FOX\nP4 0:00 end\n"
-  e = "limit 8.0\n" + owls + elk + "P1 7:50 goal OWL\nP4 0:00 end\n"
+  e = "limit 8.0\n" + owls + elks + "P1 7:50 goal OWL\nP4 0:00 end\n"
   f = "limit 8.0\n"
     + foxes
-    + elk
+    + elks
     + "P1 7:50 goal FOX\nP2 7:50 goal ELK\nP2 7:40 goal ELK\nP4 0:00 end\n"
   expect_circuit(
     [("a.txt", a), ("b.txt", b), ("c.txt", c), ("d.txt", d), ("e.txt", e), ("f.txt", f)],
@@ -352,7 +312,7 @@ test "roster differences are only a notice" {
 }
 
 test "a game is OVER for a lineup that's on court and hasn't played yet" {
-  now = "limit 8.0\n" + owls + elk + "P1 7:40 goal ELK 5\nP1 7:40 sub OWL off 6 on 14\n"
+  now = "limit 8.0\n" + owls + elks + "P1 7:40 goal ELK 5\nP1 7:40 sub OWL off 6 on 14\n"
   expect_circuit([("now.txt", now)], prints("on_court.report.txt", exit_code: 1))
 }
 
@@ -370,28 +330,11 @@ test "a corrected copy of a game is refused" {
 }
 
 // The first 19 lines of the logs below, which have `lineup` lines.
-const squads = """
-  limit 8.0
-  allowance female 0.5
-  team HAW Harbour Hawks
-  player HAW 2 0.5
-  player HAW 4 2.0
-  player HAW 5 1.0 Lena +female
-  player HAW 7 3.0
-  player HAW 9 3.5
-  player HAW 11 2.5
-  player HAW 12 1.5
-  player HAW 14 2.5
-  start HAW 2 4 7 11
-  team OWL Valley Owls
-  player OWL 1 1.0
-  player OWL 3 2.0
-  player OWL 6 2.0
-  player OWL 8 3.0
-  player OWL 10 2.5
-  start OWL 1 3 6 8
-
-  """
+const squads = "limit 8.0\nallowance female 0.5\n"
+  + without_names(hawk_starters)
+  + "player HAW 5 1.0 Lena +female\nplayer HAW 9 3.5\nplayer HAW 12 1.5\nplayer HAW 14 2.5\n"
+  + without_names(owl_starters)
+  + "player OWL 10 2.5\n"
 
 const whole_changes_log = squads + """
   P1 7:31 goal HAW 7
@@ -467,43 +410,25 @@ test "a circuit's logs can have lineup lines" {
   )
 }
 
-const four_hawks = """
-  team HAW Harbour Hawks
-  player HAW 2 0.5 Tom
-  player HAW 4 2.0 Kofi
-  player HAW 7 3.0 Ravi
-  player HAW 11 2.5 Al
-  start HAW 2 4 7 11
-
-  """
-
-const five_owls = """
-  team OWL Valley Owls
-  player OWL 1 1.0 Sam
-  player OWL 3 2.0 Ian
-  player OWL 6 2.0 Max
-  player OWL 8 3.0 Dan
-  player OWL 14 2.5 Yuki
-  start OWL 1 3 6 8
-
-  """
+const brief_hawks = with_first_names(hawk_starters)
+const brief_owls = with_first_names(owls)
 
 test "a circuit says that one log has another limit" {
   sun = "limit 8.5\n"
-    + four_hawks
-    + five_owls
+    + brief_hawks
+    + brief_owls
     + "P2 8:00 sub OWL off 6 on 14\nP2 5:00 goal OWL 14\nP4 0:00 end\n"
   sat = "limit 8\n"
-    + four_hawks.replace("Kofi", "Kofi Mensah")
-    + five_owls
+    + brief_hawks.replace("Kofi", "Kofi Mensah")
+    + brief_owls
     + "P1 7:31 goal HAW 7\nP4 0:00 end\n"
   expect_circuit([("sun.txt", sun), ("sat.txt", sat)], prints("two_limits.report.txt"))
 }
 
 test "a circuit says that one log has no cap, even if it's unfinished" {
-  a = "limit 8.0\ncap 9.5\n" + four_hawks + five_owls + "P1 7:31 goal HAW 7\nP4 0:00 end\n"
-  b = "limit 8.0\ncap 9.5\n" + five_owls + four_hawks + "P1 6:00 goal HAW 4\nP4 0:00 end\n"
-  c = "limit 8.0\n" + four_hawks + five_owls + "P1 7:00 goal OWL 8\n"
+  a = "limit 8.0\ncap 9.5\n" + brief_hawks + brief_owls + "P1 7:31 goal HAW 7\nP4 0:00 end\n"
+  b = "limit 8.0\ncap 9.5\n" + brief_owls + brief_hawks + "P1 6:00 goal HAW 4\nP4 0:00 end\n"
+  c = "limit 8.0\n" + brief_hawks + brief_owls + "P1 7:00 goal OWL 8\n"
   expect_circuit([("a.txt", a), ("b.txt", b), ("c.txt", c)], prints("missing_cap.report.txt"))
 }
 
@@ -519,20 +444,11 @@ test "a goal that a miscounted fix repeats is refused with the line that it repl
   )
 }
 
-const ridge_elks = """
-  team ELK Ridge Elks
-  player ELK 1 2.0 Bo
-  player ELK 2 2.0 Cy
-  player ELK 3 2.0 Di
-  player ELK 4 2.0 Ed
-  start ELK 1 2 3 4
-
-  """
-
 test "a called-off game doesn't count, but one with a second or a goal does" {
-  off = "limit 8.0\n" + four_hawks + ridge_elks + "P1 8:00 end\n"
-  goal = "limit 8\n" + four_hawks + five_owls + "P1 8:00 goal OWL\nP1 8:00 end\n"
-  second = "limit 8.5\n" + four_hawks + five_owls + "P1 7:59 end\nfix 1 limit 8.0\n"
+  absent = even_team("ELK Ridge Elks", ["1 Bo", "2 Cy", "3 Di", "4 Ed"])
+  off = "limit 8.0\n" + brief_hawks + absent + "P1 8:00 end\n"
+  goal = "limit 8\n" + brief_hawks + brief_owls + "P1 8:00 goal OWL\nP1 8:00 end\n"
+  second = "limit 8.5\n" + brief_hawks + brief_owls + "P1 7:59 end\nfix 1 limit 8.0\n"
   expect_circuit(
     [("off.txt", off), ("goal.txt", goal), ("second.txt", second)],
     prints("called_off.report.txt"),

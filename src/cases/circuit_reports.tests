@@ -1,6 +1,6 @@
 // A circuit's report, in the order of its sections: standings, games, breaches and notices.
-import server/scenarios
-import ../main { expect_circuit, prints }
+import server/scenarios { run_command, write_file }
+import ../main { expect_circuit, prints, with_tool }
 import ./logs { day1, day2 }
 import ./rosters { elks, even_team, foxes, hawk_starters, hawks, owls, with_first_names }
 
@@ -37,6 +37,27 @@ test "level teams are ranked by the game between them" {
     [("a.txt", a), ("b.txt", b), ("c.txt", c), ("d.txt", d), ("e.txt", e), ("f.txt", f)],
     prints("round_robin.report.txt"),
   )
+}
+
+test "three level teams are ranked by goal difference among them, with one log piped in" {
+  ab = "limit 8.0\n"
+    + even_team("A")
+    + even_team("B")
+    + "P1 7:50 goal A 1\nP1 7:49 goal A 1\nP1 7:48 goal A 1\nP4 0:00 end\n"
+  bc = "limit 8.0\n"
+    + even_team("B")
+    + even_team("C")
+    + "P1 7:50 goal B 1\nP1 7:49 goal B 1\nP4 0:00 end\n"
+  ca = "limit 8.0\n"
+    + even_team("C")
+    + even_team("A")
+    + "P1 7:50 goal C 1\nP1 7:49 goal C 1\nP1 7:48 goal C 1\nP1 7:47 goal C 1\nP1 7:46 goal C 1\n"
+    + "P2 7:50 goal A 2\nP2 7:49 goal A 2\nP2 7:48 goal A 2\nP2 7:47 goal A 2\nP4 0:00 end\n"
+  with_tool(() => {
+    write_file("ab.txt", ab)
+    write_file("ca.txt", ca)
+    expect run_command("--circuit ab.txt - ca.txt", input: bc) == prints("three_level.report.txt")
+  })
 }
 
 test "a called-off game doesn't count, but one with a second or a goal does" {

@@ -1,6 +1,7 @@
-// The lines that name a team's four places.
+// The `lineup` and `start` lines, which name a team's four places.
 import server/scenarios
 import ../main { expect_circuit, expect_game, prints, refused }
+import ./logs { aces_and_bears }
 import ./rosters { hawk_starters, owl_starters, without_names }
 
 with scenarios
@@ -77,6 +78,21 @@ test "a mistyped lineup is refused at its line" {
   )
   input = squads + "P1 7:31 goal HAW 7\nP1 6:00 lineup HAW {places}\nP4 0:00 end\n"
   expect_game(input, refused("line 21: {message}"))
+}
+
+test "a lineup line can't leave out a player who is still in the box after a break" {
+  input = aces_and_bears + "P1 0:10 penalty A 1\nP2 8:00 lineup A 2 3 6 none\nP4 0:00 end\n"
+  expect_game(input, refused("line 18: 1 is serving a penalty, and can't go off until released"))
+}
+
+test "a start line can't name a player twice" {
+  input = aces_and_bears.replace("start A 1 2 3 4", "start A 1 2 3 3")
+  expect_game(input, refused("line 9: 3 is already on court"))
+}
+
+test "a start line can't leave out a place" {
+  input = aces_and_bears.replace("start B 1 2 3 4", "start B 1 2 3")
+  expect_game(input, refused("line 16: expected a number on B's roster, but the line ends"))
 }
 
 test "a circuit's logs can have lineup lines" {

@@ -30,6 +30,27 @@ pub const over_by_half = """
 
 pub const one_goal = over_by_half + "P1 7:31 goal A 4\nP4 0:00 end\n"
 
+// The first 16 lines of a log, with no allowance. Both teams start exactly on the limit.
+pub const aces_and_bears = """
+  limit 8.0
+  team A Aces
+  player A 1 3.5
+  player A 2 2.5
+  player A 3 1.5
+  player A 4 0.5
+  player A 5 3.0
+  player A 6 1.0
+  start A 1 2 3 4
+  team B Bears
+  player B 1 2.0
+  player B 2 2.0
+  player B 3 2.0
+  player B 4 2.0
+  player B 5 2.5
+  start B 1 2 3 4
+
+  """
+
 pub const day1 = "limit 8.0\n"
   + hawks
   + owls

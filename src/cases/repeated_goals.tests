@@ -1,7 +1,7 @@
 // A team's second goal at one clock, and the advice on how to undo it.
 import server/scenarios
 import ../main { expect_game, prints, refused }
-import ./logs { example_log, over_by_half }
+import ./logs { aces_and_bears, example_log, over_by_half }
 
 with scenarios
 
@@ -31,6 +31,22 @@ test "a goal that a miscounted fix repeats is refused with the line that it repl
         + "Line 50 replaced line 43, 'P3 4:45 sub OWL off 1 on 10'. "
         + "If that was the wrong line, type 'void 50'. "
         + "Otherwise type 'void 43', or fix the clock if this is another goal"
+    ),
+  )
+}
+
+test "if a fix made each of the two goals, the message says how to undo either" {
+  input = aces_and_bears
+    + "P1 7:40 goal B 1\nP1 7:00 goal A 1\nfix 18 P1 7:31 goal B 2\nfix 17 P1 7:31 goal B 1\n"
+  expect_game(
+    input,
+    refused(
+      "line 19: B already has a goal at P1 7:31, from line 20. "
+        + "Line 20 replaced line 17, 'P1 7:40 goal B 1'. "
+        + "If that was the wrong line, type 'void 20'. "
+        + "Line 19 replaced line 18, 'P1 7:00 goal A 1'. "
+        + "If that was the wrong line, type 'void 19'. "
+        + "Otherwise type 'void 18', or fix the clock if this is another goal"
     ),
   )
 }

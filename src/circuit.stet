@@ -6,9 +6,10 @@ import ./fixture { Fixture }
 import ./lineup { breaks_limit }
 import ./lineup_totals
 import ./points
-import ./record { balance, columns, flag, section, tally_cells }
+import ./record
 import ./roster { Side }
 import ./standings { Standing }
+import ./tables { balance, columns, flag, section, tally_cells, tally_titles }
 
 // Each team's code as the report shows it, by its key.
 type Codes = Map<Text, Text>
@@ -36,24 +37,8 @@ pub fn report(fixtures: [Fixture]) -> Text {
   ]
   if has_limit_differences(fixtures) { sections.push(limit_differences(fixtures)) }
   differences = ranked.flat_map(standing => difference_rows(standing.team))
-  if not differences.is_empty() {
-    sections.push(section("Roster differences", difference_table(differences)))
-  }
-
-  for standing in ranked {
-    invariant if has_limit_differences(fixtures) {
-      sections.size > 3 and sections[3] == limit_differences(fixtures)
-    }
-
-    team = standing.team
-    sections.push(section("{team.name()}: lineups", lineup_table(team)))
-    sections.push(section("{team.name()}: players", player_table(team)))
-  }
-
-  proof record.joined_has_each_part(sections, "\n", 2)
-  prove if sections.size > 3 { sections.join("\n").contains(sections[3]) }
-
-  sections.join("\n")
+  if not differences.is_empty() { sections.push(roster_differences(differences)) }
+  tables.join_sections(sections + ranked.flat_map(standing => team_sections(standing.team)))
 }
 
 fn standings_table(ranked: [Standing]) -> Text {
@@ -162,10 +147,10 @@ fn limit_differences(fixtures: [Fixture]) -> Text {
   section("Limit differences", columns("LRR", rows))
 }
 
-fn difference_table(rows: [List<Text>]) -> Text {
+fn roster_differences(rows: [List<Text>]) -> Text {
   var table: List<List<Text>> = [["Team", "No.", "Log", "Name", "Class", "Allowance"]]
   table.extend(rows)
-  columns("LRLLRR", table)
+  section("Roster differences", columns("LRLLRR", table))
 }
 
 fn difference_rows(team: Entrant) -> List<List<Text>> {
@@ -178,7 +163,7 @@ fn difference_rows(team: Entrant) -> List<List<Text>> {
         listing.file,
         listing.member.name,
         points.show(listing.member.player.class),
-        record.allowance_cell(listing.member.player),
+        tables.allowance_cell(listing.member.player),
       ])
     }
   }
@@ -186,8 +171,15 @@ fn difference_rows(team: Entrant) -> List<List<Text>> {
   rows
 }
 
+fn team_sections(team: Entrant) -> List<Text> {
+  [
+    section("{team.name()}: lineups", lineup_table(team)),
+    section("{team.name()}: players", player_table(team)),
+  ]
+}
+
 fn lineup_table(team: Entrant) -> Text {
-  var rows: List<List<Text>> = [["Lineup", "Games"] + record.tally_titles]
+  var rows: List<List<Text>> = [["Lineup", "Games"] + tally_titles]
   for entry in lineup_totals.in_order(lineup_totals.of(team)) {
     total = entry.value
     rows.push(
@@ -208,7 +200,7 @@ fn player_table(team: Entrant) -> Text {
       player.name(),
       "{total.games}",
       clock.show(total.tally.seconds),
-      record.box_cell(total.seconds_in_box),
+      tables.box_cell(total.seconds_in_box),
       "{total.goals}",
       balance(total.tally),
     ])

@@ -1,6 +1,4 @@
 // Writes the game record.
-import printf
-import unicode { Align }
 import ./corrections { Correction }
 import ./court { Court, Spell, Tally }
 import ./events { Action }
@@ -10,6 +8,9 @@ import ./history
 import ./lineup { Lineup, Player, breaks_limit }
 import ./log { Log }
 import ./roster { Side, Teams }
+import ./tables {
+  balance, columns, flag, line, lineup_cells, lineup_titles, section, tally_cells, tally_titles,
+}
 import ./clock
 import ./points
 
@@ -60,27 +61,7 @@ pub fn without_corrections(typed: Log, played: Game) -> Text {
   }
 
   if not typed.events.is_empty() { sections.push(play_by_play(typed)) }
-  proof joined_has_each_part(sections, "\n", 2)
-  sections.join("\n")
-}
-
-pub proof fn joined_has_each_part(parts: [Text], separator: Str, at: Int) {
-  require 0 <= at < parts.size
-  claim parts.join(separator).contains(parts[at])
-}
-
-// Names come from the log, and may hold characters that a terminal would act on.
-fn line(text: Str) -> Text { printf.replace_control_chars(text) + "\n" }
-
-pub fn section(title: Str, body: Str) -> Text { line("== {title} ==") + body }
-
-// `layout` has a letter for each column: L to align it left, and R to align it right.
-pub fn columns(layout: Str, rows: [List<Text>]) -> Text {
-  unicode.format_table(rows, layout.bytes.map(letter => if letter == 'R' {
-    Align.right
-  } else {
-    Align.left
-  }))
+  tables.join_sections(sections)
 }
 
 pub fn status(typed: Log, played: Game) -> Text {
@@ -207,23 +188,15 @@ fn player_table(typed: Log, side: Side, court: Court) -> Text {
       "{player.number}",
       member.name,
       points.show(player.class),
-      allowance_cell(player),
+      tables.allowance_cell(player),
       clock.show(tally.seconds),
-      box_cell(court.box.seconds_served(player.number)),
+      tables.box_cell(court.box.seconds_served(player.number)),
       "{goals.get(player.number) else 0}",
       balance(tally),
     ])
   }
 
   columns("RLRRRRRR", rows)
-}
-
-pub fn allowance_cell(player: Player) -> Text {
-  if player.allowance > 0 { points.show(player.allowance) } else { "" }
-}
-
-pub fn box_cell(seconds: Int) -> Text {
-  if seconds > 0 { clock.show(seconds) } else { "" }
 }
 
 fn play_by_play(typed: Log) -> Text {
@@ -276,25 +249,4 @@ fn correction_list(in_effect: [Correction]) -> Text {
   }
 
   section("Corrections", text)
-}
-
-const lineup_titles: List<Text> = ["Lineup", "Points", "Allowed"]
-
-fn lineup_cells(players: Lineup, limit: Limit) -> List<Text> {
-  [players.text(), points.show(players.points()), points.show(players.allowed(limit))]
-}
-
-pub fn flag(is_over: Bool) -> List<Text> {
-  if is_over { ["OVER"] } else { [] }
-}
-
-pub const tally_titles: List<Text> = ["Time", "For", "Against", "+/-"]
-
-pub fn tally_cells(tally: Tally) -> List<Text> {
-  [clock.show(tally.seconds), "{tally.scored}", "{tally.conceded}", balance(tally)]
-}
-
-pub fn balance(tally: Tally) -> Text {
-  difference = tally.difference()
-  if difference > 0 { "+{difference}" } else { "{difference}" }
 }

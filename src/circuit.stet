@@ -1,4 +1,5 @@
 // Writes the report on a whole circuit.
+import ./breaches
 import ./career
 import ./clock
 import ./entrant { Entrant }
@@ -81,13 +82,16 @@ fn game_row(game: Fixture, codes: Codes) -> List<Text> {
 fn limit_check(fixtures: [Fixture], codes: Codes) -> Text {
   // It gives the all-clear only if no lineup of any game played over that game's limit.
   claim if any game in fixtures { has_breach(game) } {
-    result == section("Limit", breach_table(all_breach_rows(fixtures, codes)))
+    result == section("Limit", breaches.table_of(all_breach_rows(fixtures, codes), ["Log"]))
   } else {
-    result == section("Limit", record.all_clear)
+    result == section("Limit", breaches.all_clear)
   }
 
   rows = all_breach_rows(fixtures, codes)
-  section("Limit", if rows.is_empty() { record.all_clear } else { breach_table(rows) })
+  section(
+    "Limit",
+    if rows.is_empty() { breaches.all_clear } else { breaches.table_of(rows, ["Log"]) },
+  )
 }
 
 spec fn has_breach(game: Fixture) -> Bool {
@@ -106,17 +110,11 @@ fn all_breach_rows(fixtures: [Fixture], codes: Codes) -> List<List<Text>> {
   fixtures.flat_map(game => breach_rows(game, codes))
 }
 
-fn breach_table(rows: [List<Text>]) -> Text {
-  var table: List<List<Text>> = [["Log"] + record.breach_titles]
-  table.extend(rows)
-  record.breach_notice + columns("LLLLRRRRRR", table)
-}
-
 // The rows of the game's own record, each with its file.
 fn breach_rows(game: Fixture, codes: Codes) -> List<List<Text>> {
   claim result.is_empty() == not has_breach(game)
   claim every side: Side {
-    every row in record.breach_rows(
+    every row in breaches.rows_of(
       game.typed.header,
       codes[game.typed.teams.on(side).key()],
       game.played.court(side),
@@ -127,8 +125,8 @@ fn breach_rows(game: Fixture, codes: Codes) -> List<List<Text>> {
     }
   }
 
-  rows = record.breach_rows(game.typed.header, codes[game.typed.teams.home.key()], game.played.home)
-    + record.breach_rows(game.typed.header, codes[game.typed.teams.away.key()], game.played.away)
+  rows = breaches.rows_of(game.typed.header, codes[game.typed.teams.home.key()], game.played.home)
+    + breaches.rows_of(game.typed.header, codes[game.typed.teams.away.key()], game.played.away)
   rows.map(row => [game.file] + row)
 }
 

@@ -1,6 +1,7 @@
 // Writes the game record.
+import ./breaches
 import ./corrections { Correction }
-import ./court { Court, Spell, Tally }
+import ./court { Court }
 import ./events { Action }
 import ./game { Game }
 import ./header { Header, Limit }
@@ -106,47 +107,27 @@ fn limit_check(typed: Log, played: Game) -> Text {
   ) {
     result == limit_section(
       typed.header,
-      breach_table(
-        breach_rows(typed.header, typed.teams.home.code, played.home)
-          + breach_rows(typed.header, typed.teams.away.code, played.away)
+      breaches.table_of(
+        breaches.rows_of(typed.header, typed.teams.home.code, played.home)
+          + breaches.rows_of(typed.header, typed.teams.away.code, played.away)
       ),
     )
   } else {
-    result == limit_section(typed.header, all_clear)
+    result == limit_section(typed.header, breaches.all_clear)
   }
 
-  rows = breach_rows(typed.header, typed.teams.home.code, played.home)
-    + breach_rows(typed.header, typed.teams.away.code, played.away)
-  limit_section(typed.header, if rows.is_empty() { all_clear } else { breach_table(rows) })
+  rows = breaches.rows_of(typed.header, typed.teams.home.code, played.home)
+    + breaches.rows_of(typed.header, typed.teams.away.code, played.away)
+  limit_section(
+    typed.header,
+    if rows.is_empty() { breaches.all_clear } else { breaches.table_of(rows) },
+  )
 }
-
-pub const all_clear = "Every lineup that played was within its limit.\n"
-pub const breach_notice = "These lineups played OVER the limit:\n"
-pub const breach_titles: List<Text> = ["Team", "From"] + lineup_titles + tally_titles
 
 fn limit_section(header: Header, body: Str) -> Text {
   allowances = if header.allowances.is_empty() { "" } else { " plus allowances" }
   cap = if header.limit.cap is some(most) { ", capped at {points.show(most)}" } else { "" }
   section("Limit: {points.show(header.limit.base)}{allowances}{cap}", body)
-}
-
-fn breach_table(rows: [List<Text>]) -> Text {
-  var table: List<List<Text>> = [breach_titles]
-  table.extend(rows)
-  breach_notice + columns("LLLRRRRRR", table)
-}
-
-pub fn breach_rows(header: Header, code: Str, court: Court) -> List<List<Text>> {
-  spec over = court.spells.filter(spell => breaks_limit(spell.lineup.players, header.limit))
-  claim result.size == over.size
-  claim every at, spell in over { result[at] == breach_row(header, code, spell) }
-
-  court.breaches(header.limit).map(spell => breach_row(header, code, spell))
-}
-
-fn breach_row(header: Header, code: Str, spell: Spell) -> List<Text> {
-  var row: List<Text> = [code, header.timing.stamp_text(spell.since)]
-  row + lineup_cells(spell.lineup, header.limit) + tally_cells(spell.tally)
 }
 
 // In an unfinished game, the scorer can check a substitution before play restarts.

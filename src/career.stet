@@ -21,12 +21,12 @@ pub data Career { number: Int, listings: List<Listing> }
 pub fn all_in(team: Entrant) -> List<Career> {
   var all = List<Listing>()
   for part in team.appearances {
-    goals = part.game.typed.goals_by_number(part.side)
+    goals = part.fixture.log.goals_by_number(part.side)
     for number, member in part.team().members {
       all.push(Listing {
-        file: part.game.file,
+        file: part.fixture.file,
         member,
-        game_counts: part.game.counts(),
+        game_counts: part.fixture.counts(),
         has_played: part.court().spells.any(spell => spell.lineup.has(number)),
         tally: part.court().tally_of(number),
         seconds_in_box: part.court().box.seconds_served(number),

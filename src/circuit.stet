@@ -24,7 +24,7 @@ pub fn report(fixtures: [Fixture]) -> Text {
 
   // If any two games were judged by different limits or caps, the report shows every log's.
   claim every one in fixtures, other in fixtures {
-    if one.typed.header.limit != other.typed.header.limit {
+    if one.log.header.limit != other.log.header.limit {
       result.contains(limit_differences(fixtures))
     }
   }
@@ -33,7 +33,7 @@ pub fn report(fixtures: [Fixture]) -> Text {
   codes = codes_of(ranked)
   var sections: List<Text> = [
     section("Standings", standings_table(ranked)),
-    section("Games", columns("LLRLRL", fixtures.map(game => game_row(game, codes)))),
+    section("Games", columns("LLRLRL", fixtures.map(fixture => game_row(fixture, codes)))),
     limit_check(fixtures, codes),
   ]
   if has_limit_differences(fixtures) { sections.push(limit_differences(fixtures)) }
@@ -67,21 +67,21 @@ fn standings_table(ranked: [Standing]) -> Text {
   columns("RLLRRRRRRRR", rows)
 }
 
-fn game_row(game: Fixture, codes: Codes) -> List<Text> {
+fn game_row(fixture: Fixture, codes: Codes) -> List<Text> {
   var row: List<Text> = [
-    game.file,
-    codes[game.typed.teams.home.key()],
-    "{game.played.home.total.scored}",
-    codes[game.typed.teams.away.key()],
-    "{game.played.away.total.scored}",
-    record.status(game.typed, game.played),
+    fixture.file,
+    codes[fixture.log.teams.home.key()],
+    "{fixture.game.home.total.scored}",
+    codes[fixture.log.teams.away.key()],
+    "{fixture.game.away.total.scored}",
+    record.status(fixture.log, fixture.game),
   ]
-  row + flag(game.is_over_limit())
+  row + flag(fixture.is_over_limit())
 }
 
 fn limit_check(fixtures: [Fixture], codes: Codes) -> Text {
   // It gives the all-clear only if no lineup of any game played over that game's limit.
-  claim if any game in fixtures { has_breach(game) } {
+  claim if any fixture in fixtures { has_breach(fixture) } {
     result == section("Limit", breaches.table_of(all_breach_rows(fixtures, codes), ["Log"]))
   } else {
     result == section("Limit", breaches.all_clear)
@@ -94,52 +94,55 @@ fn limit_check(fixtures: [Fixture], codes: Codes) -> Text {
   )
 }
 
-spec fn has_breach(game: Fixture) -> Bool {
-  any spell in game.played.home.spells + game.played.away.spells {
-    breaks_limit(spell.lineup.players, game.typed.header.limit)
+spec fn has_breach(fixture: Fixture) -> Bool {
+  any spell in fixture.game.home.spells + fixture.game.away.spells {
+    breaks_limit(spell.lineup.players, fixture.log.header.limit)
   }
 }
 
 fn all_breach_rows(fixtures: [Fixture], codes: Codes) -> List<List<Text>> {
-  claim every game in fixtures {
-    every row in breach_rows(game, codes) { result.has(row) }
+  claim every fixture in fixtures {
+    every row in breach_rows(fixture, codes) { result.has(row) }
   }
 
-  claim result.is_empty() == not any game in fixtures { has_breach(game) }
+  claim result.is_empty() == not any fixture in fixtures { has_breach(fixture) }
 
-  fixtures.flat_map(game => breach_rows(game, codes))
+  fixtures.flat_map(fixture => breach_rows(fixture, codes))
 }
 
 // The rows of the game's own record, each with its file.
-fn breach_rows(game: Fixture, codes: Codes) -> List<List<Text>> {
-  claim result.is_empty() == not has_breach(game)
+fn breach_rows(fixture: Fixture, codes: Codes) -> List<List<Text>> {
+  claim result.is_empty() == not has_breach(fixture)
   claim every side: Side {
     every row in breaches.rows_of(
-      game.typed.header,
-      codes[game.typed.teams.on(side).key()],
-      game.played.court(side),
+      fixture.log.header,
+      codes[fixture.log.teams.on(side).key()],
+      fixture.game.court(side),
     ) {
       any listed in result {
-        listed.size > 0 and listed[0] == game.file and listed[1..] == row
+        listed.size > 0 and listed[0] == fixture.file and listed[1..] == row
       }
     }
   }
 
-  rows = breaches.rows_of(game.typed.header, codes[game.typed.teams.home.key()], game.played.home)
-    + breaches.rows_of(game.typed.header, codes[game.typed.teams.away.key()], game.played.away)
-  rows.map(row => [game.file] + row)
+  rows = breaches.rows_of(
+    fixture.log.header,
+    codes[fixture.log.teams.home.key()],
+    fixture.game.home,
+  ) + breaches.rows_of(fixture.log.header, codes[fixture.log.teams.away.key()], fixture.game.away)
+  rows.map(row => [fixture.file] + row)
 }
 
 fn has_limit_differences(fixtures: [Fixture]) -> Bool {
-  fixtures.any(game => game.typed.header.limit != fixtures[0].typed.header.limit)
+  fixtures.any(fixture => fixture.log.header.limit != fixtures[0].log.header.limit)
 }
 
 fn limit_differences(fixtures: [Fixture]) -> Text {
   var rows: List<List<Text>> = [["Log", "Limit", "Cap"]]
-  for game in fixtures {
-    limit = game.typed.header.limit
+  for fixture in fixtures {
+    limit = fixture.log.header.limit
     cap = if limit.cap is some(most) { points.show(most) } else { "none" }
-    rows.push([game.file, points.show(limit.base), cap])
+    rows.push([fixture.file, points.show(limit.base), cap])
   }
 
   section("Limit differences", columns("LRR", rows))

@@ -5,14 +5,17 @@ import ./fixture { Fixture }
 
 // Both teams' parts in each game, once.
 pub spec fn appearances_in(fixtures: [Fixture]) -> [Appearance] {
-  fixtures.flat_map(game => [Appearance { game, side: :home }, Appearance { game, side: :away }])
+  fixtures.flat_map(fixture => [
+    Appearance { fixture, side: :home },
+    Appearance { fixture, side: :away },
+  ])
 }
 
 // This team's part in each game that has an `end`, and at least one second or one goal.
 pub spec fn counted(fixtures: [Fixture], key: Str) -> [Appearance] {
   appearances_in(fixtures)
     .filter(part => part.team().key() == key)
-    .filter(part => part.game.played.has_ended and part.court().total != Tally {})
+    .filter(part => part.fixture.game.has_ended and part.court().total != Tally {})
 }
 
 pub spec fn has_team(fixtures: [Fixture], key: Str) -> Bool {

@@ -5,15 +5,15 @@ import ./fixture { Fixture }
 import ./roster { Side, Team }
 
 // One team's part in one game.
-pub data Appearance { game: read Fixture, side: Side }
+pub data Appearance { fixture: read Fixture, side: Side }
 
-pub fn Appearance.team(self) -> read Team { @game.typed.teams.on(@side) }
+pub fn Appearance.team(self) -> read Team { @fixture.log.teams.on(@side) }
 
 pub fn Appearance.opponent(self) -> read Team {
-  if @side is :home { @game.typed.teams.away } else { @game.typed.teams.home }
+  if @side is :home { @fixture.log.teams.away } else { @fixture.log.teams.home }
 }
 
-pub fn Appearance.court(self) -> read Court { @game.played.court(@side) }
+pub fn Appearance.court(self) -> read Court { @fixture.game.court(@side) }
 
 // `appearances` has all of the team's games, finished or not, in the order of the files.
 pub data Entrant { key: Text, appearances: List<Appearance> } where appearances.size > 0
@@ -31,11 +31,11 @@ pub fn all_in(fixtures: [Fixture]) -> List<Entrant> {
   }
 
   var all = List<Appearance>()
-  for at, game in fixtures {
+  for at, fixture in fixtures {
     invariant identical(all, appearances_in(fixtures[..at]))
 
-    all.push(Appearance { game, side: :home })
-    all.push(Appearance { game, side: :away })
+    all.push(Appearance { fixture, side: :home })
+    all.push(Appearance { fixture, side: :away })
   }
 
   groups = all.group_by(part => part.team().key())
@@ -55,7 +55,7 @@ pub fn Entrant.name(self) -> Text {
 }
 
 pub fn Entrant.games_that_count(self) -> List<Appearance> {
-  @appearances.filter(part => part.game.counts())
+  @appearances.filter(part => part.fixture.counts())
 }
 
 pub fn Entrant.total(self) -> Tally {

@@ -89,7 +89,7 @@ proof fn same_games(a: [Fixture], b: [Fixture], key: Text) {
 }
 
 proof fn once_for_each_game(fixtures: [Fixture], part: Appearance) {
-  claim appearances_in(fixtures).count_of(part) == fixtures.count_of(part.game)
+  claim appearances_in(fixtures).count_of(part) == fixtures.count_of(part.fixture)
 
   if fixtures.size > 0 { once_for_each_game(fixtures[..fixtures.size - 1], part) }
 }

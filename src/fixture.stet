@@ -1,13 +1,13 @@
 // One game of a circuit.
 import ./court { Tally }
-import ./game { Game }
+import ./game { Game, replay }
 import ./history
 import ./log { Log }
 import ./record
 import ./roster { Side }
 
-// `file` is the log's name on the command line.
-pub data Fixture { file: Text, typed: Log, played: Game }
+// `file` is the log's name on the command line, and `game` is what its corrected `log` describes.
+pub data Fixture { file: Text, log: Log, game: Game }
 
 pub fn read(file: Str, input: [u8]) -> Fixture {
   // A log is refused, rebuilt and judged just as it is on its own.
@@ -15,30 +15,30 @@ pub fn read(file: Str, input: [u8]) -> Fixture {
     == (log.read(input) returns whole and history.is_possible_until(whole, whole.events.size))
   claim if succeeds {
     result.file == file
-      and identical(result.typed, log.read(input))
-      and identical(result.played, game.replay(result.typed))
+      and identical(result.log, log.read(input))
+      and identical(result.game, replay(result.log))
   }
 
   claim if succeeds and record.of(input) returns own { result.is_over_limit() == own.is_over_limit }
 
-  typed = log.read(input)
-  played = game.replay(typed)
-  Fixture { file, typed, played }
+  corrected = log.read(input)
+  game = replay(corrected)
+  Fixture { file, log: corrected, game }
 }
 
-pub fn Fixture.is_over_limit(self) -> Bool { @played.is_over_limit(@typed.header.limit) }
+pub fn Fixture.is_over_limit(self) -> Bool { @game.is_over_limit(@log.header.limit) }
 
 // Whether it's in the standings and totals. A game that's unfinished or was called off isn't.
 pub fn Fixture.counts(self) -> Bool {
   claim every side: Side {
-    result == (@played.has_ended and @played.court(side).total != Tally {})
+    result == (@game.has_ended and @game.court(side).total != Tally {})
   }
 
-  has_goal = @played.home.total.scored > 0 or @played.away.total.scored > 0
-  @played.has_ended and (@played.seconds_played() > 0 or has_goal)
+  has_goal = @game.home.total.scored > 0 or @game.away.total.scored > 0
+  @game.has_ended and (@game.seconds_played() > 0 or has_goal)
 }
 
-fn Fixture.record_text(self) -> Text { record.without_corrections(@typed, @played) }
+fn Fixture.record_text(self) -> Text { record.without_corrections(@log, @game) }
 
 // The game in the file `again` was already given in the file `first`.
 pub data Repeat { first: Text, again: Text }

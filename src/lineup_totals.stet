@@ -31,7 +31,7 @@ pub spec fn is_sum(total: LineupTotal, parts: [Appearance], numbers: [Int]) -> B
     )
     and total.is_over == any part in parts {
       any spell in spells_of(part.court().spells, numbers) {
-        breaks_limit(spell.lineup.players, part.game.typed.header.limit)
+        breaks_limit(spell.lineup.players, part.fixture.log.header.limit)
       }
     }
 }
@@ -57,7 +57,7 @@ pub fn of(team: Entrant) -> LineupTotals {
     invariant totals.values().sum(total => total.tally.conceded)
       == parts[..at].sum(done => done.court().total.conceded)
 
-    add_game(edit totals, part.court(), part.game.typed.header.limit)
+    add_game(edit totals, part.court(), part.fixture.log.header.limit)
   }
 
   totals

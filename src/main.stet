@@ -72,11 +72,11 @@ fn read_fixtures(files: [cli.FileOrDash]) -> List<Fixture> {
 
 fn run_circuit(files: [cli.FileOrDash]) -> u8 {
   // There's a report just if every log is read and no game is repeated. Nothing else is printed.
-  claim any read_fixtures(_) returned games {
-    if games.size == files.size and fixture.repeats(games).is_empty() {
+  claim any read_fixtures(_) returned accepted {
+    if accepted.size == files.size and fixture.repeats(accepted).is_empty() {
       result == 3
-        or (io.printed() == circuit.report(games).bytes
-          and result == if games.any(game => game.is_over_limit()) { 1 } else { 0 })
+        or (io.printed() == circuit.report(accepted).bytes
+          and result == if accepted.any(one => one.is_over_limit()) { 1 } else { 0 })
     } else {
       result == 2 and io.printed() == []
     }
@@ -89,7 +89,7 @@ fn run_circuit(files: [cli.FileOrDash]) -> u8 {
   }
 
   if fixtures.size < files.size or not repeats.is_empty() { return 2 }
-  finish(circuit.report(fixtures), fixtures.any(game => game.is_over_limit()))
+  finish(circuit.report(fixtures), fixtures.any(one => one.is_over_limit()))
 }
 
 fn main() -> u8 {

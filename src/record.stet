@@ -3,7 +3,7 @@ import ./breaches
 import ./corrections { Correction }
 import ./court { Court }
 import ./events { Action }
-import ./game { Game }
+import ./game { Game, replay }
 import ./header { Header, Limit }
 import ./history
 import ./lineup { Lineup, Player, breaks_limit }
@@ -27,69 +27,72 @@ pub fn of(input: [u8]) -> Record {
   }
 
   claim if succeeds and log.read(input) returns read {
-    result.text.contains(limit_check(read, game.replay(read)))
+    result.text.contains(limit_check(read, replay(read)))
   }
 
-  typed = log.read(input)
-  played = game.replay(typed)
-  proof history.breaches_are_what_played(typed, :home, typed.events.size)
-  proof history.breaches_are_what_played(typed, :away, typed.events.size)
-  Record { text: text_of(typed, played), is_over_limit: played.is_over_limit(typed.header.limit) }
+  corrected = log.read(input)
+  game = replay(corrected)
+  proof history.breaches_are_what_played(corrected, :home, corrected.events.size)
+  proof history.breaches_are_what_played(corrected, :away, corrected.events.size)
+  Record {
+    text: text_of(corrected, game),
+    is_over_limit: game.is_over_limit(corrected.header.limit),
+  }
 }
 
-fn text_of(typed: Log, played: Game) -> Text {
-  claim result.contains(limit_check(typed, played))
+fn text_of(log: Log, game: Game) -> Text {
+  claim result.contains(limit_check(log, game))
 
-  text = without_corrections(typed, played)
-  if typed.corrections.is_empty() { text } else { text + "\n" + correction_list(typed.corrections) }
+  text = without_corrections(log, game)
+  if log.corrections.is_empty() { text } else { text + "\n" + correction_list(log.corrections) }
 }
 
 // The record, apart from its list of corrections.
-pub fn without_corrections(typed: Log, played: Game) -> Text {
-  claim result.contains(limit_check(typed, played))
+pub fn without_corrections(log: Log, game: Game) -> Text {
+  claim result.contains(limit_check(log, game))
 
-  limit = typed.header.limit
+  limit = log.header.limit
   var sections: List<Text> = [
-    summary(typed, played),
-    score_by_period(typed, played),
-    limit_check(typed, played),
+    summary(log, game),
+    score_by_period(log, game),
+    limit_check(log, game),
   ]
-  if not played.has_ended { sections.push(on_court_now(typed, played)) }
+  if not game.has_ended { sections.push(on_court_now(log, game)) }
   for side in Side.all {
-    name = typed.teams.on(side).name()
-    sections.push(section("{name}: lineups", lineups(played.court(side), limit)))
-    sections.push(section("{name}: players", player_table(typed, side, played.court(side))))
+    name = log.teams.on(side).name()
+    sections.push(section("{name}: lineups", lineups(game.court(side), limit)))
+    sections.push(section("{name}: players", player_table(log, side, game.court(side))))
   }
 
-  if not typed.events.is_empty() { sections.push(play_by_play(typed)) }
+  if not log.events.is_empty() { sections.push(play_by_play(log)) }
   tables.join_sections(sections)
 }
 
-pub fn status(typed: Log, played: Game) -> Text {
-  timing = typed.header.timing
-  if not played.has_ended {
-    "Unfinished at {timing.stamp_text(played.now)}"
-  } else if played.now.clock > 0 or played.now.period < timing.periods {
-    "Ended early at {timing.stamp_text(played.now)}"
+pub fn status(log: Log, game: Game) -> Text {
+  timing = log.header.timing
+  if not game.has_ended {
+    "Unfinished at {timing.stamp_text(game.now)}"
+  } else if game.now.clock > 0 or game.now.period < timing.periods {
+    "Ended early at {timing.stamp_text(game.now)}"
   } else {
     "Final"
   }
 }
 
-fn summary(typed: Log, played: Game) -> Text {
-  title = if typed.header.title.is_empty() { "" } else { line(typed.header.title) }
-  scores = Side.all.map(side => "{typed.teams.on(side).name()} {played.court(side).total.scored}")
-  time = clock.show(played.seconds_played())
-  title + line(scores.join(", ")) + line("{status(typed, played)}, {time} played")
+fn summary(log: Log, game: Game) -> Text {
+  title = if log.header.title.is_empty() { "" } else { line(log.header.title) }
+  scores = Side.all.map(side => "{log.teams.on(side).name()} {game.court(side).total.scored}")
+  time = clock.show(game.seconds_played())
+  title + line(scores.join(", ")) + line("{status(log, game)}, {time} played")
 }
 
-fn score_by_period(typed: Log, played: Game) -> Text {
+fn score_by_period(log: Log, game: Game) -> Text {
   var rows: List<List<Text>> = [["Team"]]
-  for side in Side.all { rows.push([typed.teams.on(side).code]) }
-  for period in 1..=played.now.period {
-    rows[0].push(typed.header.timing.period_name(period))
+  for side in Side.all { rows.push([log.teams.on(side).code]) }
+  for period in 1..=game.now.period {
+    rows[0].push(log.header.timing.period_name(period))
     for at, side in Side.all {
-      goals = typed.events.count(event => {
+      goals = log.events.count(event => {
         event.stamp.period == period and event.action is :goal(by, _) and by == side
       })
 
@@ -97,29 +100,29 @@ fn score_by_period(typed: Log, played: Game) -> Text {
     }
   }
 
-  columns("L" + "R".repeat(played.now.period), rows)
+  columns("L" + "R".repeat(game.now.period), rows)
 }
 
-fn limit_check(typed: Log, played: Game) -> Text {
+fn limit_check(log: Log, game: Game) -> Text {
   // It lists each team's spells over the limit, and gives the all-clear only if there are none.
-  claim if (played.home.spells + played.away.spells).any(
-    spell => breaks_limit(spell.lineup.players, typed.header.limit)
+  claim if (game.home.spells + game.away.spells).any(
+    spell => breaks_limit(spell.lineup.players, log.header.limit)
   ) {
     result == limit_section(
-      typed.header,
+      log.header,
       breaches.table_of(
-        breaches.rows_of(typed.header, typed.teams.home.code, played.home)
-          + breaches.rows_of(typed.header, typed.teams.away.code, played.away)
+        breaches.rows_of(log.header, log.teams.home.code, game.home)
+          + breaches.rows_of(log.header, log.teams.away.code, game.away)
       ),
     )
   } else {
-    result == limit_section(typed.header, breaches.all_clear)
+    result == limit_section(log.header, breaches.all_clear)
   }
 
-  rows = breaches.rows_of(typed.header, typed.teams.home.code, played.home)
-    + breaches.rows_of(typed.header, typed.teams.away.code, played.away)
+  rows = breaches.rows_of(log.header, log.teams.home.code, game.home)
+    + breaches.rows_of(log.header, log.teams.away.code, game.away)
   limit_section(
-    typed.header,
+    log.header,
     if rows.is_empty() { breaches.all_clear } else { breaches.table_of(rows) },
   )
 }
@@ -131,13 +134,13 @@ fn limit_section(header: Header, body: Str) -> Text {
 }
 
 // In an unfinished game, the scorer can check a substitution before play restarts.
-fn on_court_now(typed: Log, played: Game) -> Text {
-  limit = typed.header.limit
+fn on_court_now(log: Log, game: Game) -> Text {
+  limit = log.header.limit
   var rows: List<List<Text>> = [["Team"] + lineup_titles]
   for side in Side.all {
-    players = played.court(side).lineup
+    players = game.court(side).lineup
     rows.push(
-      [typed.teams.on(side).code] + lineup_cells(players, limit) + flag(players.is_over(limit))
+      [log.teams.on(side).code] + lineup_cells(players, limit) + flag(players.is_over(limit))
     )
   }
 
@@ -157,12 +160,12 @@ fn lineups(court: Court, limit: Limit) -> Text {
   columns("LRRRRRR", rows)
 }
 
-fn player_table(typed: Log, side: Side, court: Court) -> Text {
-  goals = typed.goals_by_number(side)
+fn player_table(log: Log, side: Side, court: Court) -> Text {
+  goals = log.goals_by_number(side)
   var rows: List<List<Text>> = [
     ["No.", "Name", "Class", "Allowance", "Time", "In box", "Goals", "+/-"],
   ]
-  for member in typed.teams.on(side).members.values().sorted_by(member => member.player.number) {
+  for member in log.teams.on(side).members.values().sorted_by(member => member.player.number) {
     player = member.player
     tally = court.tally_of(player.number)
     rows.push([
@@ -180,16 +183,16 @@ fn player_table(typed: Log, side: Side, court: Court) -> Text {
   columns("RLRRRRRR", rows)
 }
 
-fn play_by_play(typed: Log) -> Text {
+fn play_by_play(log: Log) -> Text {
   var rows = List<List<Text>>(), home = 0, away = 0
-  for event in typed.events {
+  for event in log.events {
     if event.action is :goal(:home, _) { home += 1 }
     if event.action is :goal(:away, _) { away += 1 }
     rows.push([
-      typed.header.timing.period_name(event.stamp.period),
+      log.header.timing.period_name(event.stamp.period),
       clock.show(event.stamp.clock),
       "{home}-{away}",
-      describe(event.action, typed.teams),
+      describe(event.action, log.teams),
     ])
   }
 

@@ -95,7 +95,7 @@ fn places(results: Text) -> Text {
   table.lines()[1..].map(row => row.words().list()[..2].join(" ")).join(", ")
 }
 
-test "a win is 2 points and a draw 1, in any game that has an end" {
+test "a win is 2 points and a draw 1, in any game that counts" {
   logs: List<Text> = [
     opening + breach + "P1 4:00 goal B\nP1 3:00 end",
     log_of("A 2 B 2"),
@@ -184,7 +184,7 @@ test "lineups with the same time go by their numbers, with none last" {
     """
 }
 
-test "every player has a row, with the first name given and the finished games added up" {
+test "every player has a row, with the first name given and the games that count added up" {
   logs: List<Text> = [
     opening.replace("B 2 2.0", "B 2 2.0 Al")
       + "player B 0 1.0\nP1 7:00 penalty B 2\nP1 6:00 goal B 1",

@@ -72,7 +72,7 @@ pub spec fn Court.state(self) -> TeamState {
     players: @lineup.players,
     changed_at: @changed_at,
     box: @box.pending,
-    played: @spells.map(spell => spell.stretch()),
+    stretches: @spells.map(spell => spell.stretch()),
   }
 }
 
@@ -187,7 +187,7 @@ pub fn Court.score(edit self, scorer: Player?) {
     }
 
   claim if succeeds {
-    @state() == TeamState { ..was, played: credited(was, 0, 1, 0) }
+    @state() == TeamState { ..was, stretches: credited(was, 0, 1, 0) }
   }
 
   if scorer is some(player) {
@@ -204,7 +204,7 @@ pub fn Court.score(edit self, scorer: Player?) {
 
 pub fn Court.concede(edit self) {
   spec was = (old self).state()
-  claim @state() == TeamState { ..was, box: after_goal(was.box), played: credited(was, 0, 0, 1) }
+  claim @state() == TeamState { ..was, box: after_goal(was.box), stretches: credited(was, 0, 0, 1) }
 
   @box.concede()
   @credit(Tally { conceded: 1 })
@@ -212,7 +212,7 @@ pub fn Court.concede(edit self) {
 
 fn Court.credit(edit self, play: Tally) {
   proved require is_play(play)
-  claim @state().played == credited((old self).state(), play.seconds, play.scored, play.conceded)
+  claim @state().stretches == credited((old self).state(), play.seconds, play.scored, play.conceded)
 
   // The play goes to the lineup on court, and no earlier spell is lost or changes hands.
   claim @spells.last() is some(last) and last.lineup == @lineup
@@ -287,13 +287,13 @@ pub fn Court.by_lineup(self) -> Map<Lineup, Tally> {
 
 pub proof fn spells_add_up_as_stretches(spells: [Spell], team: Lineup) {
   spec own = spells.filter(spell => spell.lineup == team)
-  spec played = spells.map(spell => spell.stretch())
+  spec stretches = spells.map(spell => spell.stretch())
   claim own.sum(spell => spell.tally.seconds)
-    == played.sum(stretch => if stretch.players == team.players { stretch.seconds } else { 0 })
+    == stretches.sum(stretch => if stretch.players == team.players { stretch.seconds } else { 0 })
   claim own.sum(spell => spell.tally.scored)
-    == played.sum(stretch => if stretch.players == team.players { stretch.scored } else { 0 })
+    == stretches.sum(stretch => if stretch.players == team.players { stretch.scored } else { 0 })
   claim own.sum(spell => spell.tally.conceded)
-    == played.sum(stretch => if stretch.players == team.players { stretch.conceded } else { 0 })
+    == stretches.sum(stretch => if stretch.players == team.players { stretch.conceded } else { 0 })
   claim (any spell in spells { spell.lineup == team })
-    == any stretch in played { stretch.players == team.players }
+    == any stretch in stretches { stretch.players == team.players }
 }

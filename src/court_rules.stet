@@ -19,34 +19,38 @@ pub spec data TeamState {
   players: List<Player>,
   changed_at: Stamp,
   box: List<Penalty>,
-  played: List<Stretch>,
+  stretches: List<Stretch>,
 }
 
 // The play goes to whoever is on court, and continues the last stretch if that was theirs.
 pub spec fn credited(team: TeamState, seconds: Int, scored: Int, conceded: Int) -> [Stretch] {
-  if team.played.last() is some(last) and last.players == team.players {
-    team.played.with_item_at(team.played.size - 1, Stretch {
+  if team.stretches.last() is some(last) and last.players == team.players {
+    team.stretches.with_item_at(team.stretches.size - 1, Stretch {
       ..last,
       seconds: last.seconds + seconds,
       scored: last.scored + scored,
       conceded: last.conceded + conceded,
     })
   } else {
-    team.played
+    team.stretches
       + [Stretch { players: team.players, since: team.changed_at, seconds, scored, conceded }]
   }
 }
 
 pub spec fn after_clock(team: TeamState, seconds: Int) -> TeamState {
   if seconds <= 0 { return team }
-  TeamState { ..team, box: after_play(team.box, seconds), played: credited(team, seconds, 0, 0) }
+  TeamState { ..team, box: after_play(team.box, seconds), stretches: credited(team, seconds, 0, 0) }
 }
 
 // `team` is the one on `side`, and the event may be the other's.
 pub spec fn after_action(team: TeamState, side: Side, event: Event) -> TeamState {
   match event.action {
-    :goal(by, _) if by == side => TeamState { ..team, played: credited(team, 0, 1, 0) }
-    :goal(_, _) => TeamState { ..team, box: after_goal(team.box), played: credited(team, 0, 0, 1) }
+    :goal(by, _) if by == side => TeamState { ..team, stretches: credited(team, 0, 1, 0) }
+    :goal(_, _) => TeamState {
+      ..team,
+      box: after_goal(team.box),
+      stretches: credited(team, 0, 0, 1),
+    }
     :sub(by, change) if by == side => TeamState {
       ..team,
       players: substituted(team.players, change),

@@ -25,7 +25,7 @@ pub spec fn team(log: Log, side: Side, at: Int) -> TeamState {
   }
 
   starters = if side is :home { log.teams.home.starters } else { log.teams.away.starters }
-  TeamState { players: starters.players, changed_at: stamp(log, 0), box: [], played: [] }
+  TeamState { players: starters.players, changed_at: stamp(log, 0), box: [], stretches: [] }
 }
 
 pub spec fn has_ended(log: Log, at: Int) -> Bool {
@@ -107,14 +107,14 @@ pub spec fn is_over_limit(log: Log, side: Side) -> Bool {
 pub proof fn stretches_are_what_played(log: Log, side: Side, players: [Player], end: Int) {
   require 0 <= end <= log.events.size
   claim has_played(log, side, players, end)
-    == any stretch in team(log, side, end).played { stretch.players == players }
+    == any stretch in team(log, side, end).stretches { stretch.players == players }
   decreases end
 
   if end > 0 { stretches_are_what_played(log, side, players, end - 1) }
 }
 
 // Only a team's own `sub` or `lineup` changes who counts toward its limit. A penalty never does.
-pub proof fn only_substitutions_change_lineups(log: Log, side: Side, at: Int) {
+pub proof fn only_sub_and_lineup_lines_change_lineups(log: Log, side: Side, at: Int) {
   require 0 <= at < log.events.size
   claim on_court(log, side, at + 1) == on_court(log, side, at)
     or (log.events[at].action is :sub(by, _) | :lineup(by, _) and by == side)
@@ -161,7 +161,7 @@ pub proof fn every_goal_has_a_scorer(log: Log, side: Side, at: Int) {
 
 pub proof fn breaches_are_what_played(log: Log, side: Side, end: Int) {
   require 0 <= end <= log.events.size
-  claim (any stretch in team(log, side, end).played {
+  claim (any stretch in team(log, side, end).stretches {
     breaks_limit(stretch.players, log.header.limit)
   })
     == any at in 0..end {
@@ -176,12 +176,12 @@ pub proof fn breaches_are_what_played(log: Log, side: Side, end: Int) {
 pub proof fn stretches_add_up(log: Log, side: Side, players: [Player], end: Int) {
   require 0 <= end <= log.events.size, runs_forward(log, end)
 
-  spec played = team(log, side, end).played
-  claim played.sum(stretch => if stretch.players == players { stretch.seconds } else { 0 })
+  spec stretches = team(log, side, end).stretches
+  claim stretches.sum(stretch => if stretch.players == players { stretch.seconds } else { 0 })
     == seconds_by(log, side, players, end)
-  claim played.sum(stretch => if stretch.players == players { stretch.scored } else { 0 })
+  claim stretches.sum(stretch => if stretch.players == players { stretch.scored } else { 0 })
     == goals_during(log, side, players, side, end)
-  claim played.sum(stretch => if stretch.players == players { stretch.conceded } else { 0 })
+  claim stretches.sum(stretch => if stretch.players == players { stretch.conceded } else { 0 })
     == goals_during(log, side, players, opponent(side), end)
 
   decreases end
@@ -196,14 +196,17 @@ pub proof fn stretches_follow_on(log: Log, side: Side, end: Int) {
 
   spec timing = log.header.timing
   spec now = team(log, side, end)
-  claim every at in 1..now.played.size { now.played[at - 1].players != now.played[at].players }
-  claim every at, stretch in now.played {
-    timing.elapsed(stretch.since) == now.played[..at].sum(earlier => earlier.seconds)
+  claim every at in 1..now.stretches.size {
+    now.stretches[at - 1].players != now.stretches[at].players
+  }
+
+  claim every at, stretch in now.stretches {
+    timing.elapsed(stretch.since) == now.stretches[..at].sum(earlier => earlier.seconds)
   }
 
   // The induction also needs these, for the stretch that may begin next.
-  claim now.played.sum(stretch => stretch.seconds) == timing.elapsed(stamp(log, end))
-  claim (now.played.last() is some(last) and last.players == now.players)
+  claim now.stretches.sum(stretch => stretch.seconds) == timing.elapsed(stamp(log, end))
+  claim (now.stretches.last() is some(last) and last.players == now.players)
     or timing.elapsed(now.changed_at) == timing.elapsed(stamp(log, end))
 
   decreases end

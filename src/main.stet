@@ -28,14 +28,15 @@ fn read_input(file: cli.FileOrDash?) -> List<u8> {
   io.reader_or_stdin(path).read_all()
 }
 
-fn report(exit_code: u8, message: Str) -> u8 {
+// Prints the message on standard error, and returns the exit code.
+fn print_error(exit_code: u8, message: Str) -> u8 {
   io.report(exit_code, "scorelog: {system.unquoted_line(message)}")
 }
 
-fn report_mistakes(mistakes: Mistakes, prefix: Str = "") -> u8 {
+fn print_mistakes(mistakes: Mistakes, prefix: Str = "") -> u8 {
   for mistake in mistakes.all {
     place = if mistake.line is some(number) { "line {number}: " } else { "" }
-    _ = report(2, prefix + place + mistake.message)
+    _ = print_error(2, prefix + place + mistake.message)
   }
 
   2
@@ -44,7 +45,7 @@ fn report_mistakes(mistakes: Mistakes, prefix: Str = "") -> u8 {
 // Prints the text, and returns the exit code.
 fn finish(text: Str, is_over_limit: Bool) -> u8 {
   io.with_stdout(add => add(text)) catch e {
-    return report(3, "the record is incomplete: {e.text()}")
+    return print_error(3, "the record is incomplete: {e.text()}")
   }
 
   if is_over_limit { 1 } else { 0 }
@@ -61,8 +62,8 @@ fn read_fixtures(files: [cli.FileOrDash]) -> List<Fixture> {
 
     fixtures.push(fixture.read(file.text(), read_input(file))) catch e {
       _ = match e {
-        io.Error(error) => report(2, error.unquoted())
-        Mistakes(mistakes) => report_mistakes(mistakes, "{file.text()}: ")
+        io.Error(error) => print_error(2, error.unquoted())
+        Mistakes(mistakes) => print_mistakes(mistakes, "{file.text()}: ")
       }
     }
   }
@@ -85,7 +86,10 @@ fn run_circuit(files: [cli.FileOrDash]) -> u8 {
   fixtures = read_fixtures(files)
   repeats = fixture.repeats(fixtures)
   for repeat in repeats {
-    _ = report(2, "{repeat.again}: this is the same game as {repeat.first}. Give each game once")
+    _ = print_error(
+      2,
+      "{repeat.again}: this is the same game as {repeat.first}. Give each game once",
+    )
   }
 
   if fixtures.size < files.size or not repeats.is_empty() { return 2 }
@@ -115,7 +119,7 @@ fn main() -> u8 {
   options = cli.read<Options>("scorelog") catch e { return cli.report(e) }
   if options.circuit { return run_circuit(options.files) }
 
-  input = read_input(options.files.first()) catch e { return report(2, "{e}") }
-  result = record.of(input) catch mistakes { return report_mistakes(mistakes) }
+  input = read_input(options.files.first()) catch e { return print_error(2, "{e}") }
+  result = record.of(input) catch mistakes { return print_mistakes(mistakes) }
   finish(result.text, result.is_over_limit)
 }

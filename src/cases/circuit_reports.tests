@@ -76,7 +76,7 @@ test "a game is OVER for a lineup that's on court and hasn't played yet" {
   expect_circuit([("now.txt", now)], prints("on_court.report.txt", exit_code: 1))
 }
 
-test "a circuit lists every breach, and counts only the finished games" {
+test "a circuit lists every breach, even in an unfinished game, which doesn't count" {
   a = "limit 8.0\n"
     + hawks
     + owls

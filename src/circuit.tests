@@ -1,10 +1,8 @@
-import ./helpers { opening }
+import ./helpers { opening, section_of, squeezed_rows }
 
-// One section of the report on these logs, which are in the files 1, 2 and so on.
-fn section_of(title: Str, logs: [Text]) -> Text {
-  text = report(List.filled_by(logs.size, at => fixture.read("{at + 1}", logs[at])))
-  rest = text.cut_text("== {title} ==\n").1 else return "no such section"
-  rest.cut_text("\n\n").0.trim_end()
+// The logs are in the files 1, 2 and so on.
+fn report_on(logs: [Text]) -> Text {
+  report(List.filled_by(logs.size, at => fixture.read("{at + 1}", logs[at])))
 }
 
 const breach = "P1 5:00 sub B off 1 on 5\n"
@@ -17,7 +15,7 @@ test "each game has its own score, status and verdict" {
     opening + breach,
     opening + breach + end + "fix 1 limit 8.5",
   ]
-  expect section_of("Games", logs) == """
+  expect section_of(report_on(logs), "Games") == """
     1  A  1  B  0  Final
     2  A  0  B  1  Ended early at P2 1:00  OVER
     3  A  0  B  0  Unfinished at P1 5:00   OVER
@@ -28,7 +26,7 @@ test "each game has its own score, status and verdict" {
 test "every breach is listed by file, and then as its own record has it" {
   both = breach + "P1 4:00 sub A off 4 on 6\nP1 3:00 sub B off 5 on 1\nP2 8:00 sub B off 1 on 5\n"
   logs: List<Text> = [opening + breach + "P1 4:30 goal A", opening + end, opening + both + end]
-  expect section_of("Limit", logs) == """
+  expect section_of(report_on(logs), "Limit") == """
     These lineups played OVER the limit:
     Log  Team  From     Lineup   Points  Allowed   Time  For  Against  +/-
     1    B     P1 5:00  2 3 4 5     8.5      8.0   0:30    0        1   -1
@@ -40,11 +38,12 @@ test "every breach is listed by file, and then as its own record has it" {
 
 test "a breach shows its team's code as the first file has it" {
   logs: List<Text> = [opening + end, opening.replace("team B", "team b") + breach + end]
-  expect section_of("Limit", logs).lines()[2].starts_with("2    B     P1 5:00")
+  expect section_of(report_on(logs), "Limit").lines()[2].starts_with("2    B     P1 5:00")
 }
 
 test "a lineup that hasn't played yet leaves the all-clear" {
-  expect section_of("Limit", [opening + breach]) == "Every lineup that played was within its limit."
+  expect section_of(report_on([opening + breach]), "Limit")
+    == "Every lineup that played was within its limit."
 }
 
 test "limits are listed just if a corrected log's limit or cap differs, wherever it is" {
@@ -61,18 +60,18 @@ test "limits are listed just if a corrected log's limit or cap differs, wherever
   at = each(0..3)
   var logs: List<Text> = [usual + end, usual]
   logs.insert(at, usual + correction + "\n" + each(end, ""))
-  listed = section_of("Limit differences", logs)
+  listed = section_of(report_on(logs), "Limit differences")
   if cells == "8.0 9.5" {
     expect listed == "no such section"
   } else {
-    expect listed.lines()[1..].map(row => row.words().list().join(" "))
+    expect squeezed_rows(listed)[1..]
       == List.filled_by(3, file => "{file + 1} {if file == at { cells } else { "8.0 9.5" }}")
   }
 }
 
 test "a missing cap differs from any cap, even one that changes nothing" {
   logs: List<Text> = [opening, opening + "cap {each(8, 18)}"]
-  expect section_of("Limit differences", logs).lines().size == 3
+  expect section_of(report_on(logs), "Limit differences").lines().size == 3
 }
 
 // A finished game with a result such as "A 2 B 1".
@@ -91,7 +90,7 @@ fn log_of(result: Str) -> Text {
 
 // The places and codes in the standings, after results such as "A 2 B 1, B 0 C 0".
 fn places(results: Text) -> Text {
-  table = section_of("Standings", results.split(',').map(log_of))
+  table = section_of(report_on(results.split(',').map(log_of)), "Standings")
   table.lines()[1..].map(row => row.words().list()[..2].join(" ")).join(", ")
 }
 
@@ -101,7 +100,7 @@ test "a win is 2 points and a draw 1, in any game that counts" {
     log_of("A 2 B 2"),
     log_of("C 5 B 0").replace(end, ""),
   ]
-  expect section_of("Standings", logs) == """
+  expect section_of(report_on(logs), "Standings") == """
     Place  Team  Name   Games  Won  Drawn  Lost  For  Against  +/-  Points
         1  B     Bears      2    1      1     0    3        2   +1       3
         2  A     Aces       2    0      1     1    2        3   -1       1
@@ -139,7 +138,7 @@ test "a code and a name are as in the first file that gives one" {
     log_of("c 0 élk 1"),
     log_of("C 0 élk 2"),
   ]
-  expect section_of("Standings", logs) == """
+  expect section_of(report_on(logs), "Standings") == """
     Place  Team  Name  Games  Won  Drawn  Lost  For  Against  +/-  Points
         1  élk   Elks      5    5      0     0    9        0   +9      10
         2  c     c         2    0      0     2    0        3   -3       0
@@ -154,7 +153,7 @@ test "the same numbers are one lineup, which is OVER if it was in a game that co
     opening.replace("B 5 2.5", "B 5 2.0") + breach + "P1 0:00 goal A\nP1 0:00 end",
     opening.replace("B 1 2.0", "B 1 3.0") + "P1 0:00 goal B",
   ]
-  expect section_of("Bears: lineups", logs) == """
+  expect section_of(report_on(logs), "Bears: lineups") == """
     Lineup   Games   Time  For  Against  +/-
     1 2 3 4      2  33:00    0        0    0
     2 3 4 5      2   7:00    1        1    0  OVER
@@ -173,7 +172,7 @@ test "lineups with the same time go by their numbers, with none last" {
     P4 0:00 sub B off 1 on 5
     P4 0:00 end
     """
-  expect section_of("Bears: lineups", [log]) == """
+  expect section_of(report_on([log]), "Bears: lineups") == """
     Lineup      Games   Time  For  Against  +/-
     1 2 3 6         1   8:00    0        0    0
     1 2 3 10        1   8:00    0        0    0
@@ -193,7 +192,7 @@ test "every player has a row, with the first name given and the games that count
       + "P1 7:00 penalty B 2\nP1 6:50 goal A\nP1 6:00 goal B 1\n"
       + end,
   ]
-  expect section_of("Bears: players", logs) == """
+  expect section_of(report_on(logs), "Bears: players") == """
     No.  Name  Games   Time  In box  Goals  +/-
       0            0   0:00              0    0
       1            2  32:00              2   +1
@@ -211,7 +210,7 @@ test "a player whose class, allowance or name differs is listed as each log has 
     opening.replace("+female", "") + "player B 10 1.0 Jo\n" + end,
     opening.replace("team B", "team b") + "player B 10 1.0 JO\nplayer B 9 2.0",
   ]
-  expect section_of("Roster differences", logs) == """
+  expect section_of(report_on(logs), "Roster differences") == """
     Team  No.  Log  Name  Class  Allowance
     B       9  1            2.5
     B       9  3            2.0
@@ -230,5 +229,6 @@ test "a missing name, a missing player and a tag that's worth the same aren't di
     opening + "player B 7 3.0",
     opening.replace("female", "woman"),
   )
-  expect section_of("Roster differences", [opening + end, other, opening]) == "no such section"
+  expect section_of(report_on([opening + end, other, opening]), "Roster differences")
+    == "no such section"
 }

@@ -1,8 +1,8 @@
-import ./helpers { mistakes_of }
+import ./helpers { mistakes_of, script_to_log }
 
-// Takes and returns lines with "; " between them. Each corrected line begins with its number.
+// Returns a script too, in which each corrected line begins with its number.
 fn corrected(script: Str) -> Text {
-  log = script.replace("; ", "\n")
+  log = script_to_log(script)
   typed = lines.split(log)
   apply(typed, read(typed)).map(line => "{line.number} {line.text}").join("; ")
 }

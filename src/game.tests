@@ -1,8 +1,7 @@
 import ./court { Tally }
-import ./helpers { mistakes_of, opening }
+import ./helpers { mistakes_of, opening, script_to_log }
 
-// Takes the events with "; " between them.
-fn game_of(script: Str) -> Game { replay(log.read(opening + script.replace("; ", "\n"))) }
+fn game_of(script: Str) -> Game { replay(log.read(opening + script_to_log(script))) }
 fn refusal(script: Str) -> Text { mistakes_of(() => game_of(script)) }
 
 fn describe(numbers: Str, tally: Tally) -> Text {

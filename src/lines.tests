@@ -1,4 +1,4 @@
-import ./helpers { mistakes_of }
+import ./helpers { disputed_breaks, mistakes_of }
 
 fn texts(log: Str) -> List<Text> { split(log).map(line => copy line.text) }
 
@@ -6,9 +6,6 @@ test "a byte-order mark, CR LF and comments are dropped, and blank lines keep th
   expect texts("\u{feff}limit 8\r\n\r\n#note\n  end # at last\ngame Match #3\nend\t#")
     == ["limit 8", "", "", "end", "game Match #3", "end"]
 }
-
-// Some editors start a new line at each of these, and others don't.
-const disputed_breaks: List<Text> = ["\r", "\u{b}", "\u{c}", "\u{85}", "\u{2028}", "\u{2029}"]
 
 test "a log is refused at the first line that editors would count differently, and only then" {
   pieces = disputed_breaks + ["", "\n", "\r\n", " ", "\u{a0}", "#", "a"]

@@ -3,7 +3,7 @@
 import random
 import ./circuit
 import ./fixture
-import ./helpers { mistakes_of }
+import ./helpers { disputed_breaks, mistakes_of, sections_of, squeezed_rows }
 import ./record
 
 const squad_size = 7
@@ -435,7 +435,7 @@ test "the record agrees with a game that's played second by second" (seed: u64) 
   var rng = random.new(seed)
   model = random_game(edit rng)
   result = record.of(model.log(edit rng).join("\n"))
-  expect result.text.lines().map(row => row.words().list().join(" ")) == model.record()
+  expect squeezed_rows(result.text) == model.record()
   expect result.is_over_limit == model.is_over_limit()
 }
 
@@ -628,28 +628,17 @@ test "a log gives the same record or messages, whether spaces or tabs part its w
   }
 }
 
-// Every way that Unicode lets a line end. The first two are the ones that have to work.
-const line_ends: List<Text> = [
-  "\n",
-  "\r\n",
-  "\r",
-  "\u{b}",
-  "\u{c}",
-  "\u{85}",
-  "\u{2028}",
-  "\u{2029}",
-]
-
 test "however a line ends, the next is read or the log is refused there" (seed: u64) {
   var rng = random.new(seed)
   log = random_game(edit rng).log(edit rng)
   clean = record.of(log.join("\n"))
-  for kind, line_end in line_ends {
+  agreed_breaks: List<Text> = ["\n", "\r\n"]
+  for line_end in agreed_breaks + disputed_breaks {
     at = rng.below(log.size - 1)
     comment = ["", " #", " # checked"][rng.below(3)]
     typed = log[..=at].join("\n") + comment + line_end + log[at + 1..].join("\n")
     result = record.of(typed) catch mistakes {
-      expect kind >= 2
+      expect disputed_breaks.has(line_end)
       expect mistakes.all.map(mistake => mistake.line) == [some(at + 1)]
       continue
     }
@@ -840,14 +829,14 @@ test "a circuit's report agrees with its games, played second by second" (seed: 
   model = random_circuit(edit rng)
   logs = model.games.map(game => game.log(edit rng).join("\n"))
   text = circuit.report(List.filled_by(logs.size, file => fixture.read("{file}", logs[file])))
-  expect text.lines().map(row => row.words().list().join(" ")) == model.report()
+  expect squeezed_rows(text) == model.report()
 }
 
 // The standings, lineups and players. The first file decides the case of a code.
 fn totals_and_places(report: Str) -> List<Text> {
-  report.split_text("\n\n")
-    .filter(section => section.starts_with("== Standings") or section.lines()[0].has(':'))
-    .map(section => section.upper_ascii())
+  sections_of(report)
+    .filter(section => section.title == "Standings" or section.title.has(':'))
+    .map(section => "{section.title}\n{section.body}".upper_ascii())
 }
 
 test "the order of a circuit's files changes no total and no place" (seed: u64) {

@@ -1,13 +1,6 @@
-import ./helpers { opening }
+import ./helpers { opening, script_to_log, section_of }
 
-// Takes the events with "; " between them.
-fn record_of(script: Str) -> Record { of(opening + script.replace("; ", "\n")) }
-
-// The lines of the section with this title.
-fn section_of(record: Record, title: Str) -> List<Text> {
-  found = record.text.split_text("\n\n").first_where(part => part.starts_with("== {title}"))
-  (found else panic("there's no section {title}")).lines()[1..].map(text => copy text)
-}
+fn record_of(script: Str) -> Record { of(opening + script_to_log(script)) }
 
 test "the summary says how far the game got" {
   expect record_of("P1 1:00 goal B; P4 0:00 end").text
@@ -21,12 +14,12 @@ test "the summary says how far the game got" {
 test "a breach is listed with when it began, and flagged among the lineups" {
   record = record_of("P1 5:00 sub B off 1 on 5; P1 4:10 goal A; P4 0:00 end")
   expect record.is_over_limit
-  expect section_of(record, "Limit: 8.0 plus allowances") == [
+  expect section_of(record.text, "Limit: 8.0 plus allowances").lines() == [
     "These lineups played OVER the limit:",
     "Team  From     Lineup   Points  Allowed   Time  For  Against  +/-",
     "B     P1 5:00  2 3 4 5     8.5      8.0  29:00    0        1   -1",
   ]
-  expect section_of(record, "Bears: lineups") == [
+  expect section_of(record.text, "Bears: lineups").lines() == [
     "Lineup   Points  Allowed   Time  For  Against  +/-",
     "2 3 4 5     8.5      8.0  29:00    0        1   -1  OVER",
     "1 2 3 4     8.0      8.0   3:00    0        0    0",
@@ -37,8 +30,9 @@ test "a breach is listed with when it began, and flagged among the lineups" {
 test "an unfinished game warns of a lineup that's about to play over the limit" {
   record = record_of("P1 5:00 sub A off 4 on 7; P1 5:00 sub B off 1 on 5")
   expect record.is_over_limit
-  expect section_of(record, "Limit") == ["Every lineup that played was within its limit."]
-  expect section_of(record, "On court now") == [
+  expect section_of(record.text, "Limit: 8.0 plus allowances").lines()
+    == ["Every lineup that played was within its limit."]
+  expect section_of(record.text, "On court now").lines() == [
     "Team  Lineup   Points  Allowed",
     "A     1 2 3 7     8.5      8.5",
     "B     2 3 4 5     8.5      8.0  OVER",
@@ -72,7 +66,7 @@ test "each player has a time, which includes the box, and a balance" {
     "P1 7:00 goal A 1; P1 6:00 penalty A 2; P1 5:48 goal B 1; P1 5:00 sub A off 4 on 7; "
       + "P1 4:00 goal A; P1 0:00 end"
   )
-  expect section_of(record, "Aces: players") == [
+  expect section_of(record.text, "Aces: players").lines() == [
     "No.  Name  Class  Allowance  Time  In box  Goals  +/-",
     "  1          3.5             8:00              1   +1",
     "  2          2.5             8:00    0:12      0   +1",
@@ -90,7 +84,7 @@ test "the play by play is the corrected log, and the corrections in effect are l
       + "fix 21 P1 7:00 goal A 1; void 22; P1 4:50 release B 1; "
       + "insert after 23 P1 5:00 sub A off 1 2 on 5 none; P1 4:00 goal B; P1 0:00 end"
   )
-  expect section_of(record, "Play by play") == [
+  expect section_of(record.text, "Play by play").lines() == [
     "P1  7:00  1-0  goal A 1",
     "P1  5:00  1-0  penalty B 1 0:30 full",
     "P1  5:00  1-0  sub A off 1 2 on 5 none",
@@ -98,7 +92,7 @@ test "the play by play is the corrected log, and the corrections in effect are l
     "P1  4:00  1-1  goal B",
     "P1  0:00  1-1  end",
   ]
-  expect section_of(record, "Corrections") == [
+  expect section_of(record.text, "Corrections").lines() == [
     "Line 25 changed line 21 from 'p1 07:00 goal a 2' to 'P1 7:00 goal A 1'",
     "Line 26 voided line 22, 'P1 6:00 goal B'",
     "Line 28 inserted 'P1 5:00 sub A off 1 2 on 5 none' after line 23",
@@ -112,10 +106,10 @@ test "the bounds are on each number as it's typed, and not on sums" {
         .map(player => "fix {player} 4.5 +female +junior")
         .join("; ")
   )
-  expect section_of(record, "On court now")[1] == "A     1 2 3 4    18.0     34.0"
+  expect section_of(record.text, "On court now").lines()[1] == "A     1 2 3 4    18.0     34.0"
 }
 
 test "the play by play gives a lineup's places in the order typed" {
-  expect section_of(record_of("p1 05:00 LINEUP b 06 NONE 1 3"), "Play by play")
+  expect section_of(record_of("p1 05:00 LINEUP b 06 NONE 1 3").text, "Play by play").lines()
     == ["P1  5:00  0-0  lineup B 6 none 1 3"]
 }

@@ -1,15 +1,15 @@
-// Plays random games a second at a time, as README.md describes them, and compares the record.
-// The model shares no code with the program, and counts points as floats.
+// Tries the program on random games and circuits. The files in model/ make them, mistype them, and
+// say what the program should print.
 import random
 import ./circuit
 import ./fixture
 import ./helpers { disputed_breaks, mistakes_of, sections_of, squeezed_rows }
 import ./model/circuit_model { random_circuit }
-import ./model/game_model {
-  Model, ModelTeam, any_event, as_clock, as_places, called_off_game, random_game, signed, some_of,
-  squad_size, totals,
-}
+import ./model/game_model { Model, any_event, as_places, called_off_game, random_game, some_of }
+import ./model/mistyping { respaced, typed_badly }
 import ./record
+
+// One game.
 
 test "the record agrees with a game that's played second by second" (seed: u64) {
   var rng = random.new(seed)
@@ -17,6 +17,18 @@ test "the record agrees with a game that's played second by second" (seed: u64) 
   result = record.of(model.log(edit rng).join("\n"))
   expect squeezed_rows(result.text) == model.record()
   expect result.is_over_limit == model.is_over_limit()
+}
+
+test "an event is refused at its line if it couldn't have happened, and only then" (seed: u64) {
+  var rng = random.new(seed)
+  model = random_game(edit rng)
+  log = model.log(edit rng)
+  for _ in 0..20 {
+    (event, is_possible) = any_event(model, edit rng)
+    refusal = mistakes_of(() => record.of((log + [event]).join("\n")))
+    blamed = refusal.lines().map(mistake => copy mistake.cut(':').0)
+    expect (event, blamed) == (event, [if is_possible { "no mistakes" } else { "{log.size + 1}" }])
+  }
 }
 
 test "naming the lineups that are already there changes only the play by play" (seed: u64) {
@@ -39,48 +51,7 @@ test "naming the lineups that are already there changes only the play by play" (
   expect padded.is_over_limit == plain.is_over_limit
 }
 
-test "an event is refused at its line if it couldn't have happened, and only then" (seed: u64) {
-  var rng = random.new(seed)
-  model = random_game(edit rng)
-  log = model.log(edit rng)
-  for _ in 0..20 {
-    (event, is_possible) = any_event(model, edit rng)
-    refusal = mistakes_of(() => record.of((log + [event]).join("\n")))
-    blamed = refusal.lines().map(mistake => copy mistake.cut(':').0)
-    expect (event, blamed) == (event, [if is_possible { "no mistakes" } else { "{log.size + 1}" }])
-  }
-}
-
-// Types the log with wrong, extra and missing lines, and corrects each of them sooner or later.
-fn typed_badly(log: [Text], edit rng: random.Rng) -> List<Text> {
-  var typed: List<Text> = ["# a game"], owed = List<Text>(), last_line = 1
-  for line in log {
-    wrong = if rng.below(2) == 0 { "oops" } else { copy log[rng.below(log.size)] }
-    slip = rng.below(10)
-    if slip == 0 {
-      owed.push("insert after {last_line} {line}")
-      continue
-    }
-
-    if slip == 1 {
-      typed.push(wrong)
-      owed.push("void {typed.size}")
-    }
-
-    typed.push(if slip == 2 or slip == 3 { wrong } else { line })
-    last_line = typed.size
-    if slip == 3 { typed.push("fix {last_line} still wrong") }
-    if slip == 2 or slip == 3 { owed.push("fix {last_line} {line}") }
-    if slip == 4 {
-      typed.push(if rng.below(2) == 0 { "void {last_line}" } else { "fix {last_line} {wrong}" })
-      owed.push("void {typed.size}")
-    }
-
-    if rng.below(5) == 0 { typed.append(replace(edit owed, [])) }
-  }
-
-  typed + owed
-}
+// A game that's typed carelessly.
 
 test "a corrected log gives the same record as one that was typed right" (seed: u64) {
   var rng = random.new(seed)
@@ -114,14 +85,6 @@ test "if a miscounted fix repeats a goal, the first advice gives the true game b
       }
     }
   }
-}
-
-// Types any run of spaces and tabs between a line's words, and perhaps around them.
-fn respaced(line: Str, edit rng: random.Rng) -> Text {
-  gaps = [" ", "\t", "  ", "\t\t", " \t "]
-  var typed = ""
-  for word in line.words() { typed += gaps[rng.below(gaps.size)] + word }
-  if rng.below(2) == 0 { copy typed.trim() } else { typed + gaps[rng.below(gaps.size)] }
 }
 
 test "a log gives the same record or messages, whether spaces or tabs part its words" (seed: u64) {
@@ -160,6 +123,8 @@ test "however a line ends, the next is read or the log is refused there" (seed: 
     expect result == clean
   }
 }
+
+// A circuit.
 
 test "a circuit's report agrees with its games, played second by second" (seed: u64) {
   var rng = random.new(seed)

@@ -2,8 +2,9 @@
 import ./clock { Stamp, Timing }
 import ./header { Header }
 import ./lines { Line, Problem, Words }
-import ./lineup { Player, RollCall }
+import ./lineup { Player }
 import ./penalty_box { Penalty }
+import ./roll_call { RollCall }
 import ./roster { Side, Team, Teams }
 
 pub data Event { line: Int, stamp: Stamp, action: Action }
@@ -69,7 +70,7 @@ fn read_action(edit words: Words, header: Header, teams: Teams) -> Action {
     :sub(side, read_substitution(edit words, teams.on(side)))
   } else if words.accept("lineup") {
     side = teams.read_side(edit words)
-    :lineup(side, read_roll_call(edit words, teams.on(side)))
+    :lineup(side, roll_call.read_lineup(edit words, teams.on(side)))
   } else if words.accept("penalty") {
     side = teams.read_side(edit words)
     :penalty(side, read_penalty(edit words, teams.on(side), header.penalty_length))
@@ -100,19 +101,6 @@ fn read_substitution(edit words: Words, team: Team) -> Substitution {
   }
 
   Substitution { off, on }
-}
-
-fn read_roll_call(edit words: Words, team: Team) -> RollCall {
-  var named = List<Player?>()
-  while not words.is_done() { named.push(team.read_place(edit words)) }
-  if named.size != lineup.places {
-    fail Problem {
-      message: "a lineup has {lineup.places} places, not {named.size}: "
-        + "write 'none' for an empty place",
-    }
-  }
-
-  RollCall.of(named)
 }
 
 fn read_penalty(edit words: Words, team: Team, usual_length: clock.Length) -> Penalty {

@@ -2,7 +2,6 @@
 import ./header { Limit }
 import ./lines { Problem }
 import ./points { Class }
-import ./substitution_rules as rules
 
 pub const places = 4
 
@@ -62,30 +61,6 @@ pub fn Lineup.remove(edit self, number: Int) {
 
   at = @players.find_where(player => player.number == number) else fail not_on_court(number)
   _ = @players.remove(at)
-}
-
-// The places of a `lineup` line in the order typed, and the lineup that they make.
-pub type RollCall { pub readonly named: List<Player?>, pub readonly lineup: Lineup }
-  claim @named.size == 4
-  claim every player: Player { @lineup.players.has(player) == @named.has(player) }
-
-pub fn RollCall.of(take named: List<Player?>) -> RollCall {
-  require named.size == places
-  claim succeeds == rules.can_come_on([], old named)
-  claim if succeeds { result.named == old named }
-
-  var lineup = Lineup.empty()
-  for at, place in named {
-    invariant rules.can_come_on([], named[..at])
-    invariant every player: Player { lineup.players.has(player) == named[..at].has(player) }
-
-    if place is some(player) {
-      if lineup.has(player.number) { fail Problem { message: "{player.number} is named twice" } }
-      lineup.add(player)
-    }
-  }
-
-  RollCall { named, lineup }
 }
 
 pub fn not_on_court(number: Int) -> Problem { Problem { message: "{number} isn't on court" } }

@@ -4,6 +4,7 @@ import ./header { Header, are_distinct }
 import ./lines { Line, Problem, Words }
 import ./lineup { Lineup, Player }
 import ./points { Class }
+import ./roll_call
 
 pub const keywords: List<Text> = ["team", "player", "start"]
 
@@ -53,7 +54,7 @@ pub fn read(roster_lines: [Line], header: Header) -> Teams {
     }
 
     started.push(side)
-    team.starters = team.read_lineup(edit words)
+    team.starters = roll_call.read_start(edit words, team).lineup
   })
 
   if Side.all.first_where(side => not started.has(side)) is some(side) {
@@ -148,15 +149,6 @@ fn refuse_slips_in_name(name: [Text], tags: [Text], header: Header) {
       }
     }
   }
-}
-
-fn Team.read_lineup(self, edit words: Words) -> Lineup {
-  var starters = Lineup.empty()
-  for _ in 0..lineup.places {
-    if @read_place(edit words) is some(player) { starters.add(player) }
-  }
-
-  starters
 }
 
 // Reads a player's number, or "none" for an empty place. A team that plays short has to say so,

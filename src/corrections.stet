@@ -230,8 +230,3 @@ pub fn apply(typed: [Line], corrections: [Correction]) -> List<Line> {
 
   corrected
 }
-
-// The fix that the corrected line with this number comes from, if it comes from one.
-pub fn fix_behind(number: Int, in_effect: [Correction]) -> read Correction? {
-  in_effect.first_where(found => found.line == number and found.change is :fix(_))
-}

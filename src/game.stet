@@ -1,6 +1,5 @@
 // Rebuilds the game from its events, and refuses an event that couldn't have happened.
 import ./clock { Stamp, Timing }
-import ./corrections
 import ./court { Court }
 import ./court_rules { after_action, after_clock, allows, can_reach }
 import ./events { Event }
@@ -9,6 +8,7 @@ import ./history
 import ./lines { Problem }
 import ./lineup { Lineup }
 import ./log { Log }
+import ./repeated_goal
 import ./roster { Side }
 
 pub type Game {
@@ -94,7 +94,7 @@ pub fn replay(log: Log) -> Game {
     game.apply(event) catch problem { fail lines.mistake_at(event.line, problem.message) }
     if event.action is :goal(side, _) {
       if goal_lines.get((side, event.stamp)) is some(first) {
-        fail lines.mistake_at(event.line, repeated_goal(log, side, event, first))
+        fail lines.mistake_at(event.line, repeated_goal.message(log, side, event, first))
       }
 
       goal_lines[(side, event.stamp)] = event.line
@@ -102,24 +102,6 @@ pub fn replay(log: Log) -> Game {
   }
 
   game
-}
-
-fn repeated_goal(log: Log, side: Side, goal: Event, first_line: Int) -> Text {
-  // A fix may have named the wrong line, and then it's the fix that has to go.
-  var fixes = ""
-  for line in [first_line, goal.line] {
-    if corrections.fix_behind(line, log.corrections) is some(fix) {
-      fixes.add("Line {line} replaced line {fix.target}, '{fix.was}'. ")
-      fixes.add("If that was the wrong line, type 'void {line}'. ")
-    }
-  }
-
-  // Voiding a fix of the right line would only bring back what it replaced.
-  to_void = corrections.fix_behind(goal.line, log.corrections)?.target else goal.line
-  stamp = log.header.timing.stamp_text(goal.stamp)
-  "{log.teams.on(side).code} already has a goal at {stamp}, from line {first_line}. "
-    + (if fixes.is_empty() { "Type" } else { "{fixes}Otherwise type" })
-    + " 'void {to_void}', or fix the clock if this is another goal"
 }
 
 // A lineup is listed if it played, with the time and the goals from when it was on court.

@@ -53,8 +53,11 @@ pub fn read(typed: [Line]) -> List<Correction> {
     }
   }
 
-  // A correction can only name an earlier line, so going backward settles each before it's reached.
-  var in_effect = List<Correction>(), settled = Set<Int>()
+  // A correction can only name an earlier line. So going backward, a void is met before what it
+  // strikes out, and the first fix or void that's met for a line is the one that wins.
+  var in_effect = List<Correction>()
+  var voided = Set<Int>()   // the lines that a void in effect strikes out
+  var decided = Set<Int>()  // the lines whose last fix or void has been found
   spec order = typed.filter(is_correction).reversed()
   spec var done = 0
   lines.read_each(typed.filter(is_correction).reversed(), (number, edit words) => {
@@ -68,7 +71,12 @@ pub fn read(typed: [Line]) -> List<Correction> {
     }
 
     invariant every target: Int {
-      settled.has(target) == any correction in in_effect { replaces(correction, target) }
+      decided.has(target) == any correction in in_effect { replaces(correction, target) }
+    }
+
+    // A correction can't be fixed, so only a void can have decided it.
+    invariant every line in typed {
+      if is_correction(line) { voided.has(line.number) == decided.has(line.number) }
     }
 
     invariant never_clash(in_effect)
@@ -84,15 +92,21 @@ pub fn read(typed: [Line]) -> List<Correction> {
     }
 
     spec done += 1
-    if settled.has(number) {
-      _ = words.phrase()
+
+    // A void is the only way to mend a correction, so one that's voided may be malformed.
+    if voided.has(number) {
+      words.ignore_rest()
       return
     }
 
     correction = read_correction(number, edit words, typed[..number - 1])
-    if correction.change is :insert(_) or settled.add(correction.target) {
-      in_effect.push(correction)
+    if correction.change is not :insert(_) {
+      if decided.has(correction.target) { return }
+      decided.add(correction.target)
     }
+
+    if correction.change is :void { voided.add(correction.target) }
+    in_effect.push(correction)
   })
 
   prove done == order.size
@@ -106,6 +120,7 @@ pub fn read(typed: [Line]) -> List<Correction> {
 
 fn read_correction(line: Int, edit words: Words, earlier: [Line]) -> Correction {
   claim if succeeds { result.line == line and 1 <= result.target <= earlier.size }
+  claim if succeeds and is_correction(earlier[result.target - 1]) { result.change is :void }
 
   keyword = words.word("a keyword").lower_ascii()
   if keyword == "insert" { words.keyword("after") }

@@ -141,6 +141,9 @@ pub fn Words.phrase(edit self) -> Text {
   phrase
 }
 
+// Passes over the rest of the line, so that nothing in it is a mistake.
+pub fn Words.ignore_rest(edit self) { @rest = "" }
+
 pub fn Words.finish(self) {
   if not @is_done() { fail @unexpected("the end of the line") }
 }
